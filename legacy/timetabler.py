@@ -1,0 +1,129 @@
+"""The school's old exam timetabler.
+
+Papers are numbered from 0, and so are periods, in order of time. A timetable is a list that gives
+each paper's period.
+"""
+
+import random
+from collections import Counter
+
+# How many placements the draft may make for each sitting before it gives up.
+PLACEMENTS_PER_SITTING = 200
+
+
+class NoTimetable(Exception):
+    """The draft gave up. A timetable may exist all the same."""
+
+
+class School:
+    """An exam session, with its papers merged into sittings: papers that run at the same time.
+
+    `enrollments` has each student's papers, `together` has groups of papers that must run together,
+    `days` has each period's calendar day as a number, and `desks` is the total in all halls.
+    """
+
+    def __init__(self, paper_count, enrollments, together, days, desks):
+        self.days = list(days)
+        self.desks = desks
+        self.sitting_of = merge_papers(paper_count, together)
+        self.sittings = range(len(set(self.sitting_of)))
+        self.periods = range(len(self.days))
+        self.candidates = [[] for _ in self.sittings]
+
+        # shared[a][b] is the number of students who are in both sittings.
+        self.shared = [Counter() for _ in self.sittings]
+        for student, papers in enumerate(enrollments):
+            sittings = [self.sitting_of[paper] for paper in papers]
+            if len(set(sittings)) < len(sittings):
+                raise NoTimetable("a student takes two papers that must run together")
+            for sitting in sittings:
+                self.candidates[sitting].append(student)
+                self.shared[sitting].update(other for other in sittings if other != sitting)
+
+        self.sizes = [len(students) for students in self.candidates]
+
+    def by_paper(self, period_of_sitting):
+        return [period_of_sitting[sitting] for sitting in self.sitting_of]
+
+
+def merge_papers(paper_count, together):
+    """Returns each paper's sitting. Groups that have a paper in common are one sitting."""
+    labels = list(range(paper_count))
+    for group in together:
+        merged = {labels[paper] for paper in group}
+        label = min(merged, default=None)
+        labels = [label if each in merged else each for each in labels]
+    numbers = {}
+    return [numbers.setdefault(label, len(numbers)) for label in labels]
+
+
+def draft(school):
+    """Returns a timetable with no clash and enough desks, paying no attention to hardship.
+
+    The sitting with the fewest periods left goes next, in the first period that suits it. If none
+    does, it bumps other sittings out of a period, and those wait for another turn.
+    """
+    if any(size > school.desks for size in school.sizes) or (school.sittings and not school.periods):
+        raise NoTimetable("a sitting fits in no period")
+
+    chance = random.Random(0)
+    period_of = [None] * len(school.sittings)
+    placed = [set() for _ in school.periods]
+    free_desks = [school.desks] * len(school.periods)
+    blocked = [Counter() for _ in school.sittings]  # Each sitting's rivals, counted by period.
+    times_bumped = [0] * len(school.sittings)
+    waiting = set(school.sittings)
+
+    def place(sitting, period):
+        waiting.remove(sitting)
+        period_of[sitting] = period
+        placed[period].add(sitting)
+        free_desks[period] -= school.sizes[sitting]
+        for rival in school.shared[sitting]:
+            blocked[rival][period] += 1
+
+    def bump(sitting):
+        period = period_of[sitting]
+        waiting.add(sitting)
+        times_bumped[sitting] += 1
+        placed[period].remove(sitting)
+        free_desks[period] += school.sizes[sitting]
+        for rival in school.shared[sitting]:
+            blocked[rival][period] -= 1
+            if not blocked[rival][period]:
+                del blocked[rival][period]
+
+    def in_the_way(sitting, period):
+        rivals = [other for other in placed[period] if other in school.shared[sitting]]
+        room = free_desks[period] + sum(school.sizes[rival] for rival in rivals)
+        if room < school.sizes[sitting]:
+            others = sorted(placed[period].difference(rivals), key=lambda other: (times_bumped[other], other))
+            for other in others:
+                rivals.append(other)
+                room += school.sizes[other]
+                if room >= school.sizes[sitting]:
+                    break
+        return rivals
+
+    def urgency(sitting):
+        return len(blocked[sitting]), school.sizes[sitting], -sitting
+
+    def disruption(sitting, period):
+        # A sitting gets dearer each time it's bumped, so that two can't bump each other forever.
+        return sum(1 + times_bumped[other] for other in in_the_way(sitting, period)), chance.random()
+
+    for _ in range(PLACEMENTS_PER_SITTING * len(school.sittings)):
+        if not waiting:
+            break
+        sitting = max(waiting, key=urgency)
+        size = school.sizes[sitting]
+        period = next((p for p in school.periods if p not in blocked[sitting] and free_desks[p] >= size), None)
+        if period is None:
+            period = min(school.periods, key=lambda p: disruption(sitting, p))
+            for other in in_the_way(sitting, period):
+                bump(other)
+        place(sitting, period)
+
+    if waiting:
+        raise NoTimetable("some papers couldn't be placed")
+    return school.by_paper(period_of)

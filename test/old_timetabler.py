@@ -1,0 +1,67 @@
+#!/usr/bin/env python3
+"""Tests the old Python timetabler by itself, against slow and obvious versions of its rules."""
+
+import itertools
+import pathlib
+import random
+import sys
+import unittest
+
+sys.dont_write_bytecode = True
+sys.path.insert(0, str(pathlib.Path(__file__).resolve().parent.parent / "legacy"))
+from timetabler import NoTimetable, School, draft
+
+
+def small_sessions(count):
+    """Yields the arguments of Schools that are small enough to try every timetable."""
+    chance = random.Random(1)
+    for _ in range(count):
+        papers = range(chance.randint(3, 6))
+        enrollments = [chance.sample(papers, chance.randint(1, 3)) for _ in range(chance.randint(1, 6))]
+        together = [chance.sample(papers, 2) for _ in range(chance.randint(0, 2))]
+        days = sorted(chance.choices([0, 0, 1, 3], k=chance.randint(2, 4)))
+        yield len(papers), enrollments, together, days, chance.randint(2, 7)
+
+
+def is_sound(session, timetable):
+    paper_count, enrollments, together, days, desks = session
+    sat = [[timetable[paper] for paper in papers] for papers in enrollments]
+    return (
+        len(timetable) == paper_count
+        and all(0 <= period < len(days) for period in timetable)
+        and all(len(set(periods)) == len(periods) for periods in sat)
+        and all(sum(period in periods for periods in sat) <= desks for period in range(len(days)))
+        and all(len({timetable[paper] for paper in group}) == 1 for group in together)
+    )
+
+
+def draft_or_none(session):
+    try:
+        return draft(School(*session))
+    except NoTimetable:
+        return None
+
+
+class Drafts(unittest.TestCase):
+    def test_a_small_session_gets_a_sound_draft_whenever_one_exists(self):
+        for session in small_sessions(400):
+            timetable = draft_or_none(session)
+            if timetable is None:
+                every_timetable = itertools.product(range(len(session[3])), repeat=session[0])
+                self.assertFalse(any(is_sound(session, each) for each in every_timetable), session)
+            else:
+                self.assertTrue(is_sound(session, timetable), session)
+
+    def test_groups_with_a_paper_in_common_all_run_together(self):
+        self.assertEqual(draft(School(5, [[0, 4]], [[0, 1], [2, 3], [1, 2]], [0, 0], 9)), [0, 0, 0, 0, 1])
+
+    def test_desks_are_packed_where_first_fit_fails(self):
+        sizes = [4, 4, 3, 3, 3, 3]
+        session = (6, [[paper] for paper, size in enumerate(sizes) for _ in range(size)], [], [0, 0], 10)
+        self.assertTrue(is_sound(session, draft(School(*session))))
+
+    def test_no_papers_need_no_periods(self):
+        self.assertEqual(draft(School(0, [], [], [], 0)), [])
+
+
+unittest.main()
