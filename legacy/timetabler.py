@@ -1,7 +1,7 @@
 """The school's old exam timetabler.
 
 Papers are numbered from 0, and so are periods, in order of time. A timetable is a list that gives
-each paper's period.
+each paper's period. `draft` makes one, and `improve` then moves one exam at a time.
 """
 
 import random
@@ -9,6 +9,12 @@ from collections import Counter
 
 # How many placements the draft may make for each sitting before it gives up.
 PLACEMENTS_PER_SITTING = 200
+
+# A student's hardship points.
+THIRD_IN_A_DAY = 100  # for each exam after the second on one day
+BACK_TO_BACK = 10  # for two exams in neighboring periods of one day
+SAME_DAY = 5  # for any other two on one day
+NEXT_DAY = 1  # for two on consecutive days
 
 
 class NoTimetable(Exception):
@@ -126,4 +132,60 @@ def draft(school):
 
     if waiting:
         raise NoTimetable("some papers couldn't be placed")
+    return school.by_paper(period_of)
+
+
+def pair_points(days, first, second):
+    """Returns the hardship of sitting exams in both of two different periods."""
+    if days[first] == days[second]:
+        return BACK_TO_BACK if abs(first - second) == 1 else SAME_DAY
+    return NEXT_DAY if abs(days[first] - days[second]) == 1 else 0
+
+
+def improve(school, timetable):
+    """Moves one sitting at a time to its best free period, until no such move lowers hardship."""
+    days = school.days
+    points = [[pair_points(days, first, second) for second in school.periods] for first in school.periods]
+    period_of = [None] * len(school.sittings)
+    for paper, period in enumerate(timetable):
+        period_of[school.sitting_of[paper]] = period
+
+    free_desks = [school.desks] * len(school.periods)
+    exams_on = {day: Counter() for day in days}  # Each day's exams, counted by student.
+
+    def place(sitting, period):
+        period_of[sitting] = period
+        free_desks[period] -= school.sizes[sitting]
+        exams_on[days[period]].update(school.candidates[sitting])
+
+    def lift(sitting):
+        free_desks[period_of[sitting]] += school.sizes[sitting]
+        exams_on[days[period_of[sitting]]].subtract(school.candidates[sitting])
+
+    def best_period(sitting):
+        """Chooses a period for a sitting that has been lifted. A tie leaves it where it was."""
+        busy = Counter()  # The other exams of this sitting's candidates, counted by period.
+        for rival, students in school.shared[sitting].items():
+            busy[period_of[rival]] += students
+
+        def added_hardship(period):
+            exams = exams_on[days[period]]
+            thirds = sum(exams[student] >= 2 for student in school.candidates[sitting])
+            return THIRD_IN_A_DAY * thirds + sum(points[period][other] * count for other, count in busy.items())
+
+        free = [p for p in school.periods if p not in busy and free_desks[p] >= school.sizes[sitting]]
+        return min(free, key=lambda period: (added_hardship(period), period != period_of[sitting]))
+
+    for sitting in school.sittings:
+        place(sitting, period_of[sitting])
+
+    has_moved = True
+    while has_moved:
+        has_moved = False
+        for sitting in school.sittings:
+            lift(sitting)
+            period = best_period(sitting)
+            has_moved = has_moved or period != period_of[sitting]
+            place(sitting, period)
+
     return school.by_paper(period_of)

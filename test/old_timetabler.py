@@ -9,7 +9,7 @@ import unittest
 
 sys.dont_write_bytecode = True
 sys.path.insert(0, str(pathlib.Path(__file__).resolve().parent.parent / "legacy"))
-from timetabler import NoTimetable, School, draft
+from timetabler import NoTimetable, School, draft, improve
 
 
 def small_sessions(count):
@@ -33,6 +33,21 @@ def is_sound(session, timetable):
         and all(sum(period in periods for periods in sat) <= desks for period in range(len(days)))
         and all(len({timetable[paper] for paper in group}) == 1 for group in together)
     )
+
+
+def hardship(session, timetable):
+    _, enrollments, _, days, _ = session
+    total = 0
+    for papers in enrollments:
+        periods = sorted(timetable[paper] for paper in papers)
+        for first, second in itertools.combinations(periods, 2):
+            if days[second] == days[first]:
+                total += 10 if second == first + 1 else 5
+            elif days[second] == days[first] + 1:
+                total += 1
+        for day in set(days):
+            total += 100 * max(sum(days[period] == day for period in periods) - 2, 0)
+    return total
 
 
 def draft_or_none(session):
@@ -62,6 +77,27 @@ class Drafts(unittest.TestCase):
 
     def test_no_papers_need_no_periods(self):
         self.assertEqual(draft(School(0, [], [], [], 0)), [])
+
+
+class SingleMoves(unittest.TestCase):
+    def test_the_result_is_sound_and_no_single_move_beats_it(self):
+        for session in small_sessions(400):
+            first = draft_or_none(session)
+            if first is None:
+                continue
+            school = School(*session)
+            last = improve(school, first)
+            self.assertTrue(is_sound(session, last), session)
+            self.assertLessEqual(hardship(session, last), hardship(session, first), session)
+            for sitting, period in itertools.product(school.sittings, school.periods):
+                moved = [period if school.sitting_of[paper] == sitting else at for paper, at in enumerate(last)]
+                if is_sound(session, moved):
+                    self.assertGreaterEqual(hardship(session, moved), hardship(session, last), session)
+
+    def test_three_exams_on_one_day_are_spread_over_the_week(self):
+        school = School(3, [[0, 1, 2]], [], [0, 0, 0, 2, 4], 1)
+        self.assertEqual(draft(school), [0, 1, 2])
+        self.assertEqual(improve(school, [0, 1, 2]), [3, 4, 2])
 
 
 unittest.main()
