@@ -1,0 +1,74 @@
+// An exam session: who takes what, and the periods and halls that there are for it. Papers,
+// students, periods and halls are known by their positions in a Session's lists.
+import time
+
+pub data Student { name: Text, papers: List<Size> }
+  where every i in 0..papers.size { not papers[..i].has(papers[i]) }
+
+pub data Period { date: time.Date, start: time.TimeOfDay, end: time.TimeOfDay }
+pub data Hall { name: Text, desks: u32 }
+
+pub data Session {
+  papers: List<Text>,
+  students: List<Student>,
+  together: List<List<Size>>,  // Each group's papers must run in one period.
+  periods: List<Period>,
+  halls: List<Hall>,
+}
+  where every student in students {
+    every paper in student.papers { paper < papers.size }
+  },
+    every group in together {
+      every paper in group { paper < papers.size }
+    },
+    every i in 1..periods.size { periods[i - 1].is_over_by(periods[i]) }
+
+pub fn Period.is_over_by(self, next: Period) -> Bool {
+  @day() < next.day()
+    or (@day() == next.day() and @end.ms_since_midnight() <= next.start.ms_since_midnight())
+}
+
+// Consecutive dates have consecutive numbers.
+pub fn Period.day(self) -> Int { @date.day_number() }
+
+pub Period is Shown {
+  fn text(self) -> Text { "{@date} {@start}-{@end}" }
+}
+
+pub spec fn all_desks(session: Session) -> Int { session.halls.sum(hall => hall.desks) }
+
+pub fn Session.desks(self) -> Int {
+  claim result == all_desks(self)
+
+  @halls.sum(hall => Int(hall.desks))
+}
+
+pub spec fn candidates(session: Session, paper: Int) -> Int { takers(session.students, paper) }
+
+spec fn takers(students: [Student], paper: Int) -> Int {
+  students.count(student => any taken in student.papers { taken == paper })
+}
+
+// Returns how many students take each paper.
+pub fn Session.candidate_counts(self) -> List<Size> {
+  claim result.size == @papers.size
+  claim every paper in 0..result.size { result[paper] == candidates(self, paper) }
+
+  var counts: List<Size> = List.filled(@papers.size, 0)
+  for at, student in @students {
+    invariant counts.size == @papers.size
+    invariant every paper in 0..counts.size { counts[paper] == takers(@students[..at], paper) }
+
+    for done, taken in student.papers {
+      invariant counts.size == @papers.size
+      invariant every paper in 0..counts.size {
+        counts[paper]
+          == takers(@students[..at], paper) + if student.papers[..done].has(paper) { 1 } else { 0 }
+      }
+
+      counts[taken] += 1
+    }
+  }
+
+  counts
+}
