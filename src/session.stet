@@ -32,7 +32,16 @@ pub fn Period.is_over_by(self, next: Period) -> Bool {
 pub fn Period.day(self) -> Int { @date.day_number() }
 
 pub Period is Shown {
-  fn text(self) -> Text { "{@date} {@start}-{@end}" }
+  fn text(self) -> Text { "{@date} {clock_text(@start)}-{clock_text(@end)}" }
+}
+
+// Leaves out the seconds, unless there are some.
+fn clock_text(at: time.TimeOfDay) -> Text {
+  if at.second == 0 and at.ms == 0 {
+    "{at.hour.zero_pad(2)}:{at.minute.zero_pad(2)}"
+  } else {
+    "{at}"
+  }
 }
 
 pub spec fn all_desks(session: Session) -> Int { session.halls.sum(hall => hall.desks) }
