@@ -1,0 +1,66 @@
+// A sitting is a paper, with all the papers that must run together with it. Timetables are searched
+// for by moving whole sittings.
+import graph
+import ./session { Session }
+
+pub data Sittings { of_paper: List<Size>, count: Size }
+
+// Groups that have a paper in common are one sitting.
+pub fn Sittings.new(session: Session) -> Sittings {
+  var joined = graph.UnionFind.new()
+  for group in session.together {
+    for paper in group { _ = joined.union(group[0], paper) }
+  }
+
+  var numbers = Map<Size, Size>(), of_paper = List<Size>()
+  for paper in 0..session.papers.size {
+    next = numbers.size
+    of_paper.push(numbers.get_or_insert(joined.find(paper), next))
+  }
+
+  Sittings { of_paper, count: numbers.size }
+}
+
+// Returns a plain reason why no timetable can exist, for the user to put right. A session with none
+// of these may still be impossible.
+pub fn find_obstacle(session: Session) -> Text? {
+  sittings = Sittings(session)
+  for student in session.students {
+    if student.papers.size > session.periods.size {
+      return "{student.name} has more papers than there are periods"
+    }
+
+    for at, paper in student.papers {
+      sitting = sittings.of_paper[paper]
+      if student.papers[..at].first_where(other => sittings.of_paper[other] == sitting)
+          is some(other) {
+        both = "{session.papers[other]} and {session.papers[paper]}"
+        return "{student.name} takes both {both}, which must run together"
+      }
+    }
+  }
+
+  var sizes = List.filled(sittings.count, 0)
+  for paper, count in session.candidate_counts() { sizes[sittings.of_paper[paper]] += count }
+
+  desks = session.desks()
+  if sizes.find_where(size => size > desks) is some(sitting) {
+    names = names_in(session, sittings, sitting).join(" with ")
+    return "{names} needs {sizes[sitting].with_noun("desk", "desks")}, and the halls have {desks}"
+  }
+
+  if sizes.sum() > i128(desks) * session.periods.size {
+    return "the exams need {sizes.sum()} desks in all, and the periods have {desks * session.periods.size}"
+  }
+
+  none
+}
+
+fn names_in(session: Session, sittings: Sittings, sitting: Size) -> List<Text> {
+  var names = List<Text>()
+  for paper, name in session.papers {
+    if sittings.of_paper[paper] == sitting { names.push(name) }
+  }
+
+  names
+}

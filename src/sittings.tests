@@ -1,0 +1,20 @@
+import ./samples { session_of }
+
+test "groups with a paper in common are one sitting" {
+  session = session_of([[0], [5]], days: [0], together: [[1, 2], [3, 4], [4, 2]])
+  expect Sittings(session) == Sittings { of_paper: [0, 1, 1, 1, 1, 2], count: 3 }
+}
+
+expect find_obstacle(session_of([[0, 1], [0, 1]], days: [0, 0], halls: [1, 1])) is none
+
+expect find_obstacle(session_of([[0], [0, 1]], days: [0]))
+  == "S1 has more papers than there are periods"
+
+expect find_obstacle(session_of([[0, 2]], days: [0, 1], together: [[0, 1], [1, 2]]))
+  == "S0 takes both P0 and P2, which must run together"
+
+expect find_obstacle(session_of([[0], [1], [1]], days: [0, 1], halls: [2], together: [[0, 1]]))
+  == "P0 with P1 needs 3 desks, and the halls have 2"
+
+expect find_obstacle(session_of([[0], [1], [2]], days: [0, 1], halls: [1]))
+  == "the exams need 3 desks in all, and the periods have 2"
