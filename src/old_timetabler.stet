@@ -1,0 +1,31 @@
+// The way in to the school's old Python module, legacy/timetabler.py. old_timetabler.py answers the
+// port. Nothing is proved about the Python, so check every timetable that it returns.
+import glue
+import ./session { Session }
+
+// A session in the old module's terms.
+pub data Request {
+  paper_count: Size,
+  enrollments: List<List<Size>>,
+  together: List<List<Size>>,
+  days: List<Int>,
+  desks: Int,
+}
+
+pub port OldTimetabler {
+  // Returns a clash-free timetable, or none if it gave up.
+  draft(request: Request) readonly -> List<Size>? fails glue.LibraryError
+
+  // Moves one exam at a time, until no such move helps.
+  improve(request: Request, draft: [Size]) readonly -> List<Size> fails glue.LibraryError
+}
+
+pub fn Request.new(session: Session) -> Request {
+  Request {
+    paper_count: session.papers.size,
+    enrollments: session.students.map(student => student.papers),
+    together: session.together,
+    days: session.periods.map(period => period.day()),
+    desks: session.desks(),
+  }
+}

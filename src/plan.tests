@@ -1,0 +1,30 @@
+import ./samples { session_of }
+
+test "Python drafts a timetable, and its single moves spread the exams out" {
+  plan = make_plan(session_of([[0, 1, 2]], days: [0, 0, 0, 2, 4]))
+  expect plan.draft.period_of == [0, 1, 2] and plan.draft.hardship.score() == 125
+  expect plan.single_moves == Scored { period_of: [3, 4, 2], hardship: Hardship {} }
+}
+
+test "a plainly impossible session is explained before Python is asked" {
+  expect make_plan(session_of([[0, 1]], days: [0])) fails :impossible(_)
+  expect OldTimetabler.draft never called
+}
+
+test "three papers that all conflict don't fit in two periods" {
+  expect make_plan(session_of([[0, 1], [1, 2], [2, 0]], days: [0, 1])) fails :no_draft
+}
+
+// `answer_next` stands in for a bug in the Python.
+test "a draft with a clash is refused" {
+  OldTimetabler.draft.answer_next(some([0, 0]))
+  expect make_plan(session_of([[0, 1]], days: [0, 1])) fails :bad_draft(:clash)
+}
+
+test "an old timetable that breaks a rule is refused" {
+  session = session_of([[0], [1]], days: [0, 1], together: [[0, 1]])
+  OldTimetabler.improve.answer_next([0, 1])
+  expect make_plan(session) fails :bad_old_timetable(:parted)
+  OldTimetabler.improve.answer_next([2, 2])
+  expect make_plan(session) fails :bad_old_timetable(:incomplete)
+}
