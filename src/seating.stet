@@ -1,0 +1,118 @@
+// Shares out one period's candidates among the halls.
+import ./session { Hall, Session, candidates }
+import ./timetable { desks_needed, is_sound }
+
+// `in_hall` has how many of the paper's candidates sit in each hall.
+pub data Seats { paper: Size, in_hall: List<Size> }
+
+// `hall_totals` has the desks that are used in each hall.
+pub data Seating { papers: List<Seats>, hall_totals: List<Size> }
+
+spec fn seated_in(papers: [Seats], hall: Int) -> Int {
+  papers.sum(seats => seats.in_hall.get(hall) else 0)
+}
+
+// Seats the largest paper first, so that it's the least likely to be split.
+pub fn seat_period(session: Session, period_of: [Size], period: Size) -> Seating {
+  proved require is_sound(session, period_of) and period < session.periods.size
+
+  // Each of this period's papers is seated once, no other is, and every candidate has a desk.
+  claim is_permutation(result.papers.map(seats => seats.paper), papers_in(period_of, period))
+  claim every seats in result.papers { seats.in_hall.sum() == candidates(session, seats.paper) }
+  claim has_true_totals(result, session.halls)
+
+  counts = session.candidate_counts()
+  var papers = List<Size>()
+  for paper in 0..period_of.size {
+    invariant papers == range_list(0, paper).filter(each => period_of.get(each) == period)
+    invariant papers.sum(each => counts.get(each) else 0)
+      == range_list(0, paper)
+        .sum(each => if period_of.get(each) == period { candidates(session, each) } else { 0 })
+
+    if period_of[paper] == period { papers.push(paper) }
+  }
+
+  prove papers.sum(paper => counts.get(paper) else 0) == desks_needed(session, period_of, period)
+  spec unsorted = papers
+  largest_first = papers.sorted_by(paper => -counts[paper])
+  proof permutation_sum(unsorted, largest_first, paper => counts.get(paper) else 0)
+  seating = seat_papers(largest_first, counts, session.halls)
+  prove seating.papers.map(seats => seats.paper) == largest_first
+  seating
+}
+
+spec fn papers_in(period_of: [Size], period: Int) -> [Int] {
+  range_list(0, period_of.size).filter(paper => period_of.get(paper) == period)
+}
+
+// Each hall's total is what the papers put in it, and no more than its desks.
+spec fn has_true_totals(seating: Seating, halls: [Hall]) -> Bool {
+  seating.hall_totals.size == halls.size
+    and (every seats in seating.papers { seats.in_hall.size == halls.size })
+    and every hall in 0..halls.size {
+      seating.hall_totals[hall] == seated_in(seating.papers, hall) <= halls[hall].desks
+    }
+}
+
+fn seat_papers(papers: [Size], counts: [Size], halls: [Hall]) -> Seating {
+  proved require papers.sum(paper => counts.get(paper) else 0) <= halls.sum(hall => hall.desks)
+  claim result.papers.size == papers.size
+  claim every at in 0..papers.size {
+    result.papers[at].paper == papers[at]
+      and counts.get(papers[at]) == result.papers[at].in_hall.sum()
+  }
+
+  claim has_true_totals(result, halls)
+
+  var free: List<Size> = halls.map(hall => Size(hall.desks)), seated = List<Seats>()
+  for at, paper in papers {
+    invariant free.size == halls.size and seated.size == at
+    invariant free.sum()
+      == halls.sum(hall => hall.desks) - papers[..at].sum(each => counts.get(each) else 0)
+    invariant every hall in 0..halls.size {
+      free[hall] + seated_in(seated, hall) == halls[hall].desks
+    }
+
+    invariant every done in 0..at {
+      seated[done].paper == papers[done]
+        and counts.get(papers[done]) == seated[done].in_hall.sum()
+        and seated[done].in_hall.size == halls.size
+    }
+
+    seated.push(Seats { paper, in_hall: take_desks(edit free, counts[paper]) })
+  }
+
+  hall_totals = List.filled_by(halls.size, hall => Size(halls[hall].desks - free[hall]))
+  Seating { papers: seated, hall_totals }
+}
+
+// Takes the desks from the first hall that has them all. If none has, it fills the halls in order.
+fn take_desks(edit free: [Size], count: Size) -> List<Size> {
+  proved require count <= free.sum()
+  claim result.size == free.size and result.sum() == count
+  claim free.sum() == (old free).sum() - count
+  claim every hall in 0..free.size { free[hall] + result[hall] == (old free)[hall] }
+
+  var taken: List<Size> = List.filled(free.size, 0)
+  if free.find_where(desks => desks >= count) is some(hall) {
+    taken[hall] = count
+    free[hall] -= count
+    return taken
+  }
+
+  var left = count
+  for hall in 0..free.size {
+    invariant taken.size == free.size and taken.sum() == count - left
+    invariant free.sum() == (old free).sum() - taken.sum()
+    invariant left <= (old free)[hall..].sum()
+    invariant every each in 0..free.size { free[each] + taken[each] == (old free)[each] }
+    invariant every each in hall..free.size { taken[each] == 0 }
+
+    here = min(left, free[hall])
+    taken[hall] = here
+    free[hall] -= here
+    left -= here
+  }
+
+  taken
+}
