@@ -1,4 +1,5 @@
 // Small sessions for the other tests.
+import random
 import time
 import ./session { Hall, Period, Session, Student }
 
@@ -32,4 +33,36 @@ pub fn session_of(
     periods: periods_on(days),
     halls: List.filled_by(halls.size, at => Hall { name: "H{at}", desks: halls[at] }),
   }
+}
+
+// Returns a small, crowded session, and a sound timetable for it. The timetable is chosen first,
+// and the students, groups and desks are made to suit it.
+pub fn random_session(seed: u32) -> (Session, List<Size>) {
+  var rng = random.new(seed)
+  days = rng.sample([0, 0, 0, 0, 1, 1, 1, 2, 4, 4], rng.between(1, 7)).sorted()
+  period_of: List<Size> = List.filled_by(rng.between(1, 10), _ => rng.below(days.size))
+  papers: List<Size> = List.filled_by(period_of.size, paper => paper)
+
+  var enrollments: List<List<Size>> = papers.map(paper => [paper])
+  for _ in 0..rng.below(9) {
+    var taken = List<Size>()
+    for paper in rng.sample(papers, rng.between(2, 6)) {
+      if taken.all(other => period_of[other] != period_of[paper]) { taken.push(paper) }
+    }
+
+    enrollments.push(taken)
+  }
+
+  var together = List<List<Size>>()
+  for _ in 0..rng.below(4) {
+    group = rng.sample(papers, 3)
+    together.push(group.filter(paper => period_of[paper] == period_of[group[0]]))
+  }
+
+  var desks = 0
+  for period in period_of {
+    desks = max(desks, enrollments.count(taken => taken.any(paper => period_of[paper] == period)))
+  }
+
+  (session_of(enrollments, days, halls: [u32(desks), u32(rng.below(4))], together), period_of)
 }

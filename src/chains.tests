@@ -1,0 +1,58 @@
+import ./hardship { recount }
+import ./samples { random_session, session_of }
+import ./timetable { find_breach }
+
+test "a chain takes in its rivals' rivals, and leaves other papers alone" {
+  session = session_of([[0, 1], [1, 2], [3], [0, 4]], days: [0, 1, 1])
+  var board = Board(session, [0, 1, 0, 0, 2])
+  swap = board.propose(0, 1) else panic("there are desks to spare")
+  expect swap.change == 10 - 1
+  board.apply(swap)
+  expect board.timetable() == [1, 0, 1, 0, 2]
+}
+
+test "a swap is refused if either period would run out of desks" {
+  session = session_of([[0, 1], [0], [2]], days: [0, 1], halls: [2])
+  var board = Board(session, [0, 1, 1])
+  expect board.propose(0, 1) is none and board.propose(1, 0) is none
+}
+
+// The model: papers are linked if they share a student or a group, and all that's linked to `first`
+// within the two periods changes sides.
+fn plain_swap(session: Session, period_of: [Size], first: Size, target: Size) -> List<Size> {
+  origin = period_of[first]
+  links = session.students.map(student => student.papers) + session.together
+  var moving = Set.of([first])
+  for _ in period_of {
+    for link in links {
+      if link.any(paper => moving.has(paper)) {
+        moving.extend(
+          link.filter(paper => period_of[paper] == origin or period_of[paper] == target)
+        )
+      }
+    }
+  }
+
+  List.filled_by(period_of.size, paper => {
+    if moving.has(paper) { origin + target - period_of[paper] } else { period_of[paper] }
+  })
+}
+
+test "each swap matches the model, keeps the rules, and is priced as a recount would" (seed: u32) {
+  (session, start) = random_session(seed)
+  var board = Board(session, start)
+  expect board.timetable() == start
+  for paper in 0..start.size {
+    for target in 0..session.periods.size {
+      before = board.timetable()
+      expected = plain_swap(session, before, paper, target)
+      if board.propose(board.sittings.of_paper[paper], target) is some(swap) {
+        board.apply(swap)
+        expect board.timetable() == expected and find_breach(session, expected) is none
+        expect swap.change == recount(session, expected).score() - recount(session, before).score()
+      } else {
+        expect before[paper] == target or find_breach(session, expected) == :too_few_desks
+      }
+    }
+  }
+}
