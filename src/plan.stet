@@ -1,6 +1,8 @@
-// Gets the timetables, checks them and recounts their hardship.
+// Improves one draft in the old way and in the new, checks and recounts both timetables, and
+// chooses which to publish.
 import ./hardship { Hardship, recount, total_hardship }
 import ./old_timetabler { OldTimetabler, Request }
+import ./search { spread_out }
 import ./session { Session }
 import ./sittings { find_obstacle }
 import ./timetable { Breach, find_breach, is_sound }
@@ -12,7 +14,7 @@ pub spec fn is_checked(session: Session, scored: Scored) -> Bool {
     and scored.hardship.score() == total_hardship(session, scored.period_of)
 }
 
-pub data Plan { draft: Scored, single_moves: Scored }
+pub data Plan { draft: Scored, single_moves: Scored, chain_swaps: Scored }
 
 pub type PlanError =
   | impossible(Text)
@@ -21,10 +23,33 @@ pub type PlanError =
   | bad_old_timetable(Breach)
   | python_failed(Text)
 
-pub fn Plan.published(self) -> read Scored { @single_moves }
+// A tie goes to the old timetable.
+pub fn Plan.is_improved(self) -> Bool {
+  @chain_swaps.hardship.score() < @single_moves.hardship.score()
+}
+
+pub fn Plan.published(self) -> read Scored {
+  if @is_improved() { @chain_swaps } else { @single_moves }
+}
 
 pub fn make_plan(session: Session) -> Plan {
   claim if succeeds { is_checked(session, result.published()) }
+
+  // The published timetable is never harder than the one that Python returned.
+  claim if succeeds {
+    any OldTimetabler.improve(_, _) returned old_timetable {
+      total_hardship(session, result.published().period_of)
+        <= total_hardship(session, old_timetable)
+    }
+  }
+
+  // It's the better of the two.
+  claim if succeeds {
+    total_hardship(session, result.published().period_of) == min(
+      total_hardship(session, result.single_moves.period_of),
+      total_hardship(session, result.chain_swaps.period_of),
+    )
+  }
 
   if find_obstacle(session) is some(reason) { fail PlanError.impossible(reason) }
 
@@ -41,7 +66,11 @@ pub fn make_plan(session: Session) -> Plan {
     fail PlanError.bad_old_timetable(breach)
   }
 
-  Plan { draft, single_moves }
+  chain_swaps = check_and_score(session, spread_out(session, draft.period_of)) catch breach {
+    panic("after the chain swaps, {breach.message}")
+  }
+
+  Plan { draft, single_moves, chain_swaps }
 }
 
 fn check_and_score(session: Session, period_of: [Size]) -> Scored {

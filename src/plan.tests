@@ -6,6 +6,28 @@ test "Python drafts a timetable, and its single moves spread the exams out" {
   expect plan.single_moves == Scored { period_of: [3, 4, 2], hardship: Hardship {} }
 }
 
+// Each paper conflicts with both others, and so has no free period to move to.
+test "chain swaps reach a timetable that single moves can't" {
+  plan = make_plan(session_of([[0, 1], [0, 1], [0, 1], [1, 2], [1, 2], [2, 0]], days: [0, 0, 2]))
+  expect plan.single_moves == plan.draft and plan.draft.hardship.score() == 30
+  expect plan.published() == plan.chain_swaps and plan.chain_swaps.hardship.score() == 10
+}
+
+test "a tie goes to the old timetable" {
+  OldTimetabler.improve.answer_next([1])
+  plan = make_plan(session_of([[0]], days: [0, 1]))
+  expect plan.chain_swaps.period_of == [0] and plan.published().period_of == [1]
+}
+
+// Every desk is taken, so no chain can move, though papers that don't conflict could change places.
+test "the old timetable is published when it's the better one" {
+  OldTimetabler.draft.answer_next(some([0, 1, 2]))
+  OldTimetabler.improve.answer_next([0, 2, 1])
+  plan = make_plan(session_of([[0, 1], [2]], days: [0, 0, 2], halls: [1]))
+  expect plan.chain_swaps.hardship.score() == 10
+  expect plan.published() == Scored { period_of: [0, 2, 1], hardship: Hardship {} }
+}
+
 test "a plainly impossible session is explained before Python is asked" {
   expect make_plan(session_of([[0, 1]], days: [0])) fails :impossible(_)
   expect OldTimetabler.draft never called

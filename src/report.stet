@@ -17,6 +17,7 @@ pub fn render(session: Session, plan: Plan) -> Text {
     "TIMETABLE\n{timetable_table(session, seatings)}",
     "HALL TOTALS\n{hall_table(session, seatings)}",
     "HARDSHIP\n{hardship_table(plan)}",
+    "{verdict(plan)}\n",
   ].join("\n")
 }
 
@@ -57,8 +58,8 @@ fn hall_table(session: Session, seatings: [Seating]) -> Text {
 }
 
 fn hardship_table(plan: Plan) -> Text {
-  stages = [plan.draft.hardship, plan.single_moves.hardship]
-  var rows: List<List<Text>> = [["Burden", "Points each", "Draft", "Single moves"]]
+  stages = [plan.draft.hardship, plan.single_moves.hardship, plan.chain_swaps.hardship]
+  var rows: List<List<Text>> = [["Burden", "Points each", "Draft", "Single moves", "Chain swaps"]]
   for burden in Burden.all {
     counts = stages.map(stage => "{stage.count(burden)}")
     rows.push(row(burden.label, ["{burden.points}"] + counts))
@@ -66,6 +67,15 @@ fn hardship_table(plan: Plan) -> Text {
 
   rows.push(row("Total score", [""] + stages.map(stage => "{stage.score()}")))
   number_table(rows)
+}
+
+fn verdict(plan: Plan) -> Text {
+  if not plan.is_improved() {
+    return "Published: the old timetable, from single moves. Chain swaps did no better."
+  }
+
+  saved = plan.single_moves.hardship.score() - plan.chain_swaps.hardship.score()
+  "Published: the timetable from chain swaps, which saves {saved.with_noun("point", "points")}."
 }
 
 fn row(take label: Text, cells: [Text]) -> List<Text> { [label] + cells }

@@ -8,6 +8,6 @@ import schools
 
 session = schools.school()
 output = session.run()
-published, (draft, single_moves) = session.audit(output)
-assert published == single_moves < draft
+published, (draft, single_moves, chain_swaps) = session.audit(output)
+assert published == min(single_moves, chain_swaps) < draft
 assert session.run() == output, "the same files give the same timetable"

@@ -14,9 +14,11 @@ Period                  Main Hall  Gym  All halls
 Desks                           2    2          4
 
 HARDSHIP
-Burden                      Points each  Draft  Single moves
-Exams after a day's second          100      1             0
-Pairs back to back                   10      3             0
-Other pairs on one day                5      1             1
-Pairs on consecutive days             1      0             3
-Total score                                135             8
+Burden                      Points each  Draft  Single moves  Chain swaps
+Exams after a day's second          100      1             0            0
+Pairs back to back                   10      3             0            0
+Other pairs on one day                5      1             1            1
+Pairs on consecutive days             1      0             3            3
+Total score                                135             8            8
+
+Published: the old timetable, from single moves. Chain swaps did no better.
