@@ -14,6 +14,7 @@ data Options {
   periods: cli.File,  // a CSV file with the columns date, start and end
   halls: cli.File,  // a CSV file with the columns hall and desks
   together: cli.File?,  // a CSV file of papers that run together, with the columns group and paper
+  tries: Size = 500_000,  // how many random swaps to consider; more may find a better timetable
 }
 
 Options is cli.Cli {
@@ -64,7 +65,7 @@ fn run(options: Options) {
     fail Failure { exit: :bad_input, message: "{file_name(options, e.source)}: {e.message}" }
   }
 
-  plan = make_plan(session) catch problem { fail explain(problem) }
+  plan = make_plan(session, options.tries) catch problem { fail explain(problem) }
   io.write_stdout(report.render(session, plan)) catch e {
     fail Failure { exit: :fault, message: "the timetable wasn't all written: {e}" }
   }

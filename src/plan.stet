@@ -32,7 +32,7 @@ pub fn Plan.published(self) -> read Scored {
   if @is_improved() { @chain_swaps } else { @single_moves }
 }
 
-pub fn make_plan(session: Session) -> Plan {
+pub fn make_plan(session: Session, tries: Size) -> Plan {
   claim if succeeds { is_checked(session, result.published()) }
 
   // The published timetable is never harder than the one that Python returned.
@@ -66,7 +66,7 @@ pub fn make_plan(session: Session) -> Plan {
     fail PlanError.bad_old_timetable(breach)
   }
 
-  chain_swaps = check_and_score(session, spread_out(session, draft.period_of)) catch breach {
+  chain_swaps = check_and_score(session, spread_out(session, draft.period_of, tries)) catch breach {
     panic("after the chain swaps, {breach.message}")
   }
 

@@ -1,21 +1,24 @@
 import ./samples { session_of }
 
+const tries = 1000
+
 test "Python drafts a timetable, and its single moves spread the exams out" {
-  plan = make_plan(session_of([[0, 1, 2]], days: [0, 0, 0, 2, 4]))
+  plan = make_plan(session_of([[0, 1, 2]], days: [0, 0, 0, 2, 4]), tries)
   expect plan.draft.period_of == [0, 1, 2] and plan.draft.hardship.score() == 125
   expect plan.single_moves == Scored { period_of: [3, 4, 2], hardship: Hardship {} }
 }
 
 // Each paper conflicts with both others, and so has no free period to move to.
 test "chain swaps reach a timetable that single moves can't" {
-  plan = make_plan(session_of([[0, 1], [0, 1], [0, 1], [1, 2], [1, 2], [2, 0]], days: [0, 0, 2]))
+  plan =
+    make_plan(session_of([[0, 1], [0, 1], [0, 1], [1, 2], [1, 2], [2, 0]], days: [0, 0, 2]), tries)
   expect plan.single_moves == plan.draft and plan.draft.hardship.score() == 30
   expect plan.published() == plan.chain_swaps and plan.chain_swaps.hardship.score() == 10
 }
 
 test "a tie goes to the old timetable" {
   OldTimetabler.improve.answer_next([1])
-  plan = make_plan(session_of([[0]], days: [0, 1]))
+  plan = make_plan(session_of([[0]], days: [0, 1]), tries)
   expect plan.chain_swaps.period_of == [0] and plan.published().period_of == [1]
 }
 
@@ -23,30 +26,30 @@ test "a tie goes to the old timetable" {
 test "the old timetable is published when it's the better one" {
   OldTimetabler.draft.answer_next(some([0, 1, 2]))
   OldTimetabler.improve.answer_next([0, 2, 1])
-  plan = make_plan(session_of([[0, 1], [2]], days: [0, 0, 2], halls: [1]))
+  plan = make_plan(session_of([[0, 1], [2]], days: [0, 0, 2], halls: [1]), tries)
   expect plan.chain_swaps.hardship.score() == 10
   expect plan.published() == Scored { period_of: [0, 2, 1], hardship: Hardship {} }
 }
 
 test "a plainly impossible session is explained before Python is asked" {
-  expect make_plan(session_of([[0, 1]], days: [0])) fails :impossible(_)
+  expect make_plan(session_of([[0, 1]], days: [0]), tries) fails :impossible(_)
   expect OldTimetabler.draft never called
 }
 
 test "three papers that all conflict don't fit in two periods" {
-  expect make_plan(session_of([[0, 1], [1, 2], [2, 0]], days: [0, 1])) fails :no_draft
+  expect make_plan(session_of([[0, 1], [1, 2], [2, 0]], days: [0, 1]), tries) fails :no_draft
 }
 
 // `answer_next` stands in for a bug in the Python.
 test "a draft with a clash is refused" {
   OldTimetabler.draft.answer_next(some([0, 0]))
-  expect make_plan(session_of([[0, 1]], days: [0, 1])) fails :bad_draft(:clash)
+  expect make_plan(session_of([[0, 1]], days: [0, 1]), tries) fails :bad_draft(:clash)
 }
 
 test "an old timetable that breaks a rule is refused" {
   session = session_of([[0], [1]], days: [0, 1], together: [[0, 1]])
   OldTimetabler.improve.answer_next([0, 1])
-  expect make_plan(session) fails :bad_old_timetable(:parted)
+  expect make_plan(session, tries) fails :bad_old_timetable(:parted)
   OldTimetabler.improve.answer_next([2, 2])
-  expect make_plan(session) fails :bad_old_timetable(:incomplete)
+  expect make_plan(session, tries) fails :bad_old_timetable(:incomplete)
 }

@@ -1,14 +1,17 @@
 // Chooses which chains to swap. Nothing here is proved, so its caller checks and recounts the
 // result.
+import random
 import ./chains { Board }
 import ./session { Session }
 
 // Returns a timetable that's no harder than the draft, and that no single swap can improve. The
-// draft has to be sound.
-pub fn spread_out(session: Session, draft: [Size]) -> List<Size> {
+// draft has to be sound. `tries` is how many random swaps to consider on the way.
+pub fn spread_out(session: Session, draft: [Size], tries: Size) -> List<Size> {
   var board = Board(session, draft)
   descend(edit board)
-  board.timetable()
+  var best = Board(session, anneal(board, tries))
+  descend(edit best)
+  best.timetable()
 }
 
 // Makes every swap that helps, until none does. Each one lowers the score, so this ends.
@@ -25,4 +28,51 @@ fn descend(edit board: Board) {
       }
     }
   }
+}
+
+// The first and last temperatures, as shares of a typical setback. They were tuned on the sessions
+// in test/schools.py.
+const hottest = 0.03
+const coldest = 0.002
+
+// Gets out of dead ends by simulated annealing: it makes random swaps, even some that add hardship,
+// and fewer of those as it cools. Returns the best timetable that it saw.
+fn anneal(take board: Board, tries: Size) -> List<Size> {
+  var best = board.timetable()
+  if board.sitting_count() == 0 { return best }
+
+  var rng = random.new(0)  // The seed is fixed, so that the same files give the same timetable.
+  setback = typical_setback(edit board)
+  var above_best = 0
+  for done in 0..tries {
+    sitting = rng.below(board.sitting_count())
+    swap = board.propose(sitting, rng.below(board.period_count())) else continue
+    temperature = setback * hottest * (coldest / hottest).pow(F64(done) / F64(tries))
+    if swap.change > 0 and not rng.chance((-F64(swap.change) / temperature).exp()) { continue }
+
+    board.apply(swap)
+    above_best += swap.change
+    if above_best < 0 {
+      best = board.timetable()
+      above_best = 0
+    }
+  }
+
+  best
+}
+
+// Returns the median of what the swaps that add hardship would add, or 1 if there are none.
+fn typical_setback(edit board: Board) -> F64 {
+  var setbacks = List<Int>()
+  for sitting in 0..board.sitting_count() {
+    for target in 0..board.period_count() {
+      if board.propose(sitting, target) is some(swap) and swap.change > 0 {
+        setbacks.push(swap.change)
+      }
+    }
+  }
+
+  if setbacks.is_empty() { return 1.0 }
+  setbacks.sort()
+  F64(setbacks[setbacks.size / 2])
 }

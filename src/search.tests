@@ -2,9 +2,12 @@ import ./hardship { recount }
 import ./samples { random_session, session_of }
 import ./timetable { find_breach }
 
-test "the result is sound, no harder than the draft, and no swap improves it" (seed: u32) {
+test "the result is sound, no harder than the draft, and no swap improves it" (
+  seed: u32,
+  tries: u8,
+) {
   (session, draft) = random_session(seed)
-  spread = spread_out(session, draft)
+  spread = spread_out(session, draft, tries)
   expect find_breach(session, spread) is none
   expect recount(session, spread).score() <= recount(session, draft).score()
 
@@ -16,4 +19,17 @@ test "the result is sound, no harder than the draft, and no swap improves it" (s
   }
 }
 
-expect spread_out(session_of([], days: []), []) == []
+expect spread_out(session_of([], days: []), [], tries: 9) == []
+
+test "more tries never end worse than none, and sometimes get out of a dead end" {
+  var escapes = 0
+  for seed in 0..200 {
+    (session, draft) = random_session(u32(seed))
+    greedy = recount(session, spread_out(session, draft, tries: 0)).score()
+    annealed = recount(session, spread_out(session, draft, tries: 1000)).score()
+    expect annealed <= greedy
+    if annealed < greedy { escapes += 1 }
+  }
+
+  expect escapes > 0
+}

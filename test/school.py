@@ -9,5 +9,5 @@ import schools
 session = schools.school()
 output = session.run()
 published, (draft, single_moves, chain_swaps) = session.audit(output)
-assert published == min(single_moves, chain_swaps) < draft
+assert published == chain_swaps < 0.8 * single_moves < draft
 assert session.run() == output, "the same files give the same timetable"
