@@ -8,6 +8,17 @@ import ./input { Files, Source, read_session }
 import ./plan { PlanError, make_plan }
 import ./report
 
+// The only timetable that's printed is the plan's, for the session that it was checked against.
+claim before io.write_stdout(page) {
+  any make_plan(session, _) returned plan {
+    any report.render(shown_session, shown_plan) returned text {
+      identical(shown_session, session) and identical(shown_plan, plan) and page == text.bytes
+    }
+  }
+}
+
+claim never uses Stdout except [io.write_stdout, cli.read, cli.report]
+
 // Prints an exam timetable that spaces out each student's papers.
 data Options {
   enrollments: cli.File,  // a CSV file with the columns student and paper

@@ -68,3 +68,11 @@ test "with no timetable, nothing is published and the exit code is 1" with scena
       == refusal(1, "no timetable was found; try more periods or more desks")
   })
 }
+
+test "a timetable that can't be written is reported, and the exit code is 3" with scenarios {
+  with_tool(() => {
+    process = scenarios.start_command("enrollments periods halls --tries 10")
+    process.close_output()
+    expect process.wait_for_exit(1m) == 3
+  })
+}

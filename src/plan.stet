@@ -35,6 +35,13 @@ pub fn Plan.published(self) -> read Scored {
 pub fn make_plan(session: Session, tries: Size) -> Plan {
   claim if succeeds { is_checked(session, result.published()) }
 
+  // The old timetable is the one that Python made from the draft.
+  claim if succeeds {
+    any OldTimetabler.improve(_, start) returned old_timetable {
+      start == result.draft.period_of and old_timetable == result.single_moves.period_of
+    }
+  }
+
   // The published timetable is never harder than the one that Python returned.
   claim if succeeds {
     any OldTimetabler.improve(_, _) returned old_timetable {

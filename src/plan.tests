@@ -1,4 +1,5 @@
-import ./samples { session_of }
+import glue
+import ./samples { random_session, session_of }
 
 const tries = 1000
 
@@ -52,4 +53,19 @@ test "an old timetable that breaks a rule is refused" {
   expect make_plan(session, tries) fails :bad_old_timetable(:parted)
   OldTimetabler.improve.answer_next([2, 2])
   expect make_plan(session, tries) fails :bad_old_timetable(:incomplete)
+}
+
+test "an exception in the Python is reported" {
+  OldTimetabler.improve.answer_next(glue.LibraryError { message: "KeyError: 3" })
+  expect make_plan(session_of([[0]], days: [0]), tries) fails :python_failed("KeyError: 3")
+}
+
+test "on crowded sessions, the published timetable is sound and no harder than the old" (
+  seed: u32,
+) {
+  (session, _) = random_session(seed)
+  plan = make_plan(session, tries) catch :no_draft { return }  // The draft is allowed to give up.
+  expect find_breach(session, plan.published().period_of) is none
+  expect plan.published().hardship.score() <= plan.single_moves.hardship.score()
+  expect plan.single_moves.hardship.score() <= plan.draft.hardship.score()
 }
