@@ -1,0 +1,3 @@
+hall,desks
+Main Hall,6
+Gym,4

@@ -1,0 +1,3 @@
+group,paper
+languages,French
+languages,German
