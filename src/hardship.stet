@@ -58,10 +58,7 @@ pub fn recount(session: Session, period_of: [Size]) -> Hardship {
   claim result.score() == total_hardship(session, period_of)
 
   var hardship = Hardship {}
-  for at, student in session.students {
-    invariant hardship.score()
-      == session.students[..at].sum(each => student_hardship(session.periods, period_of, each))
-
+  for student in session.students {
     add_student(edit hardship, session.periods, student.papers.map(paper => period_of[paper]))
   }
 

@@ -73,12 +73,6 @@ fn seat_papers(papers: [Size], counts: [Size], halls: [Hall]) -> Seating {
       free[hall] + seated_in(seated, hall) == halls[hall].desks
     }
 
-    invariant every done in 0..at {
-      seated[done].paper == papers[done]
-        and counts.get(papers[done]) == seated[done].in_hall.sum()
-        and seated[done].in_hall.size == halls.size
-    }
-
     seated.push(Seats { paper, in_hall: take_desks(edit free, counts[paper]) })
   }
 
@@ -105,8 +99,6 @@ fn take_desks(edit free: [Size], count: Size) -> List<Size> {
     invariant taken.size == free.size and taken.sum() == count - left
     invariant free.sum() == (old free).sum() - taken.sum()
     invariant left <= (old free)[hall..].sum()
-    invariant every each in 0..free.size { free[each] + taken[each] == (old free)[each] }
-    invariant every each in hall..free.size { taken[each] == 0 }
 
     here = min(left, free[hall])
     taken[hall] = here

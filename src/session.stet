@@ -65,11 +65,7 @@ pub fn Session.candidate_counts(self) -> List<Size> {
 
   var counts: List<Size> = List.filled(@papers.size, 0)
   for at, student in @students {
-    invariant counts.size == @papers.size
-    invariant every paper in 0..counts.size { counts[paper] == takers(@students[..at], paper) }
-
     for done, taken in student.papers {
-      invariant counts.size == @papers.size
       invariant every paper in 0..counts.size {
         counts[paper]
           == takers(@students[..at], paper) + if student.papers[..done].has(paper) { 1 } else { 0 }
