@@ -56,6 +56,9 @@ pub fn pair_burden(periods: [Period], earlier: Size, later: Size) -> Burden? {
 pub fn recount(session: Session, period_of: [Size]) -> Hardship {
   proved require is_complete(session, period_of)
   claim result.score() == total_hardship(session, period_of)
+  claim every burden: Burden {
+    result.count(burden) == total_count(session, period_of, burden)
+  }
 
   var hardship = Hardship {}
   for student in session.students {
@@ -70,6 +73,10 @@ fn add_student(edit hardship: Hardship, periods: [Period], exams: [Size]) {
   proved require every exam in exams { exam < periods.size }
   claim hardship.score()
     == (old hardship).score() + exams.sum(exam => exam_hardship(periods, exams, exam))
+  claim every burden: Burden {
+    hardship.count(burden)
+      == (old hardship).count(burden) + exams.sum(exam => exam_count(periods, exams, exam, burden))
+  }
 
   for exam in exams { add_exam(edit hardship, periods, exams, exam) }
 }
@@ -77,10 +84,19 @@ fn add_student(edit hardship: Hardship, periods: [Period], exams: [Size]) {
 fn add_exam(edit hardship: Hardship, periods: [Period], exams: [Size], exam: Size) {
   proved require exam < periods.size
   claim hardship.score() == (old hardship).score() + exam_hardship(periods, exams, exam)
+  claim every burden: Burden {
+    hardship.count(burden)
+      == (old hardship).count(burden) + exam_count(periods, exams, exam, burden)
+  }
 
   for at, other in exams {
     invariant hardship.score()
       == (old hardship).score() + exams[..at].sum(each => pair_hardship(periods, each, exam))
+    invariant every burden: Burden {
+      hardship.count(burden)
+        == (old hardship).count(burden)
+          + exams[..at].count(each => is_pair(periods, each, exam, burden))
+    }
 
     if other < exam and pair_burden(periods, other, exam) is some(burden) { hardship.add(burden) }
   }
@@ -115,6 +131,36 @@ spec fn pair_hardship(periods: [Period], other: Int, exam: Int) -> Int {
   }
 
   if days_apart(periods, other, exam) == 1 { 1 } else { 0 }
+}
+
+// How often a burden falls on a student, for all students together.
+pub spec fn total_count(session: Session, period_of: [Size], burden: Burden) -> Int {
+  session.students.sum(student => student_count(session.periods, period_of, student, burden))
+}
+
+spec fn student_count(
+  periods: [Period],
+  period_of: [Size],
+  student: Student,
+  burden: Burden,
+) -> Int {
+  exams = student.papers.map(paper => period_of.get(paper) else 0)
+  exams.sum(exam => exam_count(periods, exams, exam, burden))
+}
+
+spec fn exam_count(periods: [Period], exams: [Size], exam: Int, burden: Burden) -> Int {
+  earlier_today = exams.count(other => other < exam and days_apart(periods, other, exam) == 0)
+  exams.count(other => is_pair(periods, other, exam, burden))
+    + if burden == :third_in_a_day and earlier_today >= 2 { 1 } else { 0 }
+}
+
+spec fn is_pair(periods: [Period], other: Int, exam: Int, burden: Burden) -> Bool {
+  match burden {
+    :third_in_a_day => false
+    :back_to_back => other + 1 == exam and days_apart(periods, other, exam) == 0
+    :same_day => other + 1 < exam and days_apart(periods, other, exam) == 0
+    :next_day => other < exam and days_apart(periods, other, exam) == 1
+  }
 }
 
 spec fn days_apart(periods: [Period], earlier: Int, later: Int) -> Int? {

@@ -1,6 +1,6 @@
 // Improves one draft in the old way and in the new, checks and recounts both timetables, and
 // chooses which to publish.
-import ./hardship { Hardship, recount, total_hardship }
+import ./hardship { Burden, Hardship, recount, total_count, total_hardship }
 import ./old_timetabler { OldTimetabler, Request }
 import ./search { spread_out }
 import ./session { Session }
@@ -9,12 +9,23 @@ import ./timetable { Breach, find_breach, is_sound }
 
 pub data Scored { period_of: List<Size>, hardship: Hardship }
 
+// The timetable keeps the rules, and its score and its count of each burden are true.
 pub spec fn is_checked(session: Session, scored: Scored) -> Bool {
   is_sound(session, scored.period_of)
     and scored.hardship.score() == total_hardship(session, scored.period_of)
+    and every burden: Burden {
+      scored.hardship.count(burden) == total_count(session, scored.period_of, burden)
+    }
 }
 
 pub data Plan { draft: Scored, single_moves: Scored, chain_swaps: Scored }
+
+// The page shows the hardship of all three timetables, and not just the published one's.
+pub spec fn is_all_checked(session: Session, plan: Plan) -> Bool {
+  is_checked(session, plan.draft)
+    and is_checked(session, plan.single_moves)
+    and is_checked(session, plan.chain_swaps)
+}
 
 pub type PlanError =
   | impossible(Text)
@@ -34,6 +45,12 @@ pub fn Plan.published(self) -> read Scored {
 
 pub fn make_plan(session: Session, tries: Size) -> Plan {
   claim if succeeds { is_checked(session, result.published()) }
+  claim if succeeds { is_all_checked(session, result) }
+
+  // The draft is the one that Python returned.
+  claim if succeeds {
+    any OldTimetabler.draft(_) returned some(drafted) { drafted == result.draft.period_of }
+  }
 
   // The old timetable is the one that Python made from the draft.
   claim if succeeds {
