@@ -1,28 +1,45 @@
 // Lays out what's published: the timetable, its hall totals, and the hardship of each stage.
 import unicode { Align }
-import ./hardship { Burden }
-import ./plan { Plan, is_checked }
+import ./hardship { Burden, total_count, total_hardship }
+import ./plan { Plan, is_all_checked }
 import ./seating { Seating, Seats, seat_period }
 import ./session { Hall, Session }
 
+type Rows = List<List<Text>>
+
+// What the page says, cell by cell. Each table's first row is its header.
+data Page { timetable: Rows, hall_totals: Rows, hardship: Rows, verdict: Text }
+
 pub fn render(session: Session, plan: Plan) -> Text {
-  proved require is_checked(session, plan.published())
+  proved require is_all_checked(session, plan)
+  claim any lay_out(_) returned text { result == text }
+  claim before lay_out(page) { shows_hardship(page.hardship, session, plan) }
+  claim before lay_out(page) { is_true_verdict(page.verdict, session, plan) }
 
   var seatings = List<Seating>()
   for period in 0..session.periods.size {
     seatings.push(seat_period(session, plan.published().period_of, period))
   }
 
+  lay_out(Page {
+    timetable: timetable_rows(session, seatings),
+    hall_totals: hall_rows(session, seatings),
+    hardship: hardship_rows(plan),
+    verdict: verdict(plan),
+  })
+}
+
+fn lay_out(page: Page) -> Text {
   [
-    "TIMETABLE\n{timetable_table(session, seatings)}",
-    "HALL TOTALS\n{hall_table(session, seatings)}",
-    "HARDSHIP\n{hardship_table(plan)}",
-    "{verdict(plan)}\n",
+    "TIMETABLE\n{unicode.format_table(page.timetable, [:left, :left, :right, :left])}",
+    "HALL TOTALS\n{number_table(page.hall_totals)}",
+    "HARDSHIP\n{number_table(page.hardship)}",
+    "{page.verdict}\n",
   ].join("\n")
 }
 
-fn timetable_table(session: Session, seatings: [Seating]) -> Text {
-  var rows: List<List<Text>> = [["Period", "Paper", "Candidates", "Halls"]]
+fn timetable_rows(session: Session, seatings: [Seating]) -> Rows {
+  var rows: Rows = [["Period", "Paper", "Candidates", "Halls"]]
   for period, seating in seatings {
     for seats in seating.papers {
       rows.push([
@@ -34,7 +51,7 @@ fn timetable_table(session: Session, seatings: [Seating]) -> Text {
     }
   }
 
-  unicode.format_table(rows, [:left, :left, :right, :left])
+  rows
 }
 
 fn halls_used(halls: [Hall], seats: Seats) -> Text {
@@ -46,27 +63,27 @@ fn halls_used(halls: [Hall], seats: Seats) -> Text {
   used.join(", ")
 }
 
-fn hall_table(session: Session, seatings: [Seating]) -> Text {
-  var rows: List<List<Text>> = [row("Period", session.halls.map(hall => hall.name) + ["All halls"])]
+fn hall_rows(session: Session, seatings: [Seating]) -> Rows {
+  var rows: Rows = [row("Period", session.halls.map(hall => hall.name) + ["All halls"])]
   for period, seating in seatings {
     totals = seating.hall_totals
     rows.push(row("{session.periods[period]}", totals.map(n => "{n}") + ["{totals.sum()}"]))
   }
 
   rows.push(row("Desks", session.halls.map(hall => "{hall.desks}") + ["{session.desks()}"]))
-  number_table(rows)
+  rows
 }
 
-fn hardship_table(plan: Plan) -> Text {
+fn hardship_rows(plan: Plan) -> Rows {
   stages = [plan.draft.hardship, plan.single_moves.hardship, plan.chain_swaps.hardship]
-  var rows: List<List<Text>> = [["Burden", "Points each", "Draft", "Single moves", "Chain swaps"]]
+  var rows: Rows = [["Burden", "Points each", "Draft", "Single moves", "Chain swaps"]]
   for burden in Burden.all {
     counts = stages.map(stage => "{stage.count(burden)}")
     rows.push(row(burden.label, ["{burden.points}"] + counts))
   }
 
   rows.push(row("Total score", [""] + stages.map(stage => "{stage.score()}")))
-  number_table(rows)
+  rows
 }
 
 fn verdict(plan: Plan) -> Text {
@@ -84,4 +101,48 @@ fn row(take label: Text, cells: [Text]) -> List<Text> { [label] + cells }
 fn number_table(rows: [List<Text>]) -> Text {
   alignments = List.filled_by(rows[0].size, at => if at == 0 { Align.left } else { Align.right })
   unicode.format_table(rows, alignments)
+}
+
+// What the page has to say. These work from the timetables, and not from the plan's recounts.
+
+// Each column has the counts and the score of the timetable that its heading names.
+spec fn shows_hardship(rows: Rows, session: Session, plan: Plan) -> Bool {
+  rows.size == 6
+    and (every cells in rows { cells.size == 5 })
+    and (every burden: Burden { rows[1 + Int(burden)][0] == burden.label })
+    and shows_column(rows, 2, "Draft", session, plan.draft.period_of)
+    and shows_column(rows, 3, "Single moves", session, plan.single_moves.period_of)
+    and shows_column(rows, 4, "Chain swaps", session, plan.chain_swaps.period_of)
+}
+
+spec fn shows_column(
+  rows: Rows,
+  column: Int,
+  heading: Str,
+  session: Session,
+  period_of: [Size],
+) -> Bool {
+  has_cell(rows, 0, column, heading)
+    and has_cell(rows, 5, column, signed_decimal(total_hardship(session, period_of)))
+    and every burden: Burden {
+      count = total_count(session, period_of, burden)
+      has_cell(rows, 1 + Int(burden), column, signed_decimal(count))
+    }
+}
+
+spec fn has_cell(rows: Rows, at: Int, column: Int, text: [u8]) -> Bool {
+  rows.get(at) is some(cells) and cells.get(column) is some(cell) and cell == text
+}
+
+spec fn is_true_verdict(text: [u8], session: Session, plan: Plan) -> Bool {
+  saved = total_hardship(session, plan.single_moves.period_of)
+    - total_hardship(session, plan.chain_swaps.period_of)
+  if saved > 0 {
+    points = decimal_with_commas(saved) + if saved == 1 { " point" } else { " points" }
+    plan.published().period_of == plan.chain_swaps.period_of
+      and text == "Published: the timetable from chain swaps, which saves " + points + "."
+  } else {
+    plan.published().period_of == plan.single_moves.period_of
+      and text == "Published: the old timetable, from single moves. Chain swaps did no better."
+  }
 }
