@@ -2,8 +2,8 @@
 import unicode { Align }
 import ./hardship { Burden, total_count, total_hardship }
 import ./plan { Plan, is_all_checked }
-import ./seating { Seating, Seats, seat_period }
-import ./session { Hall, Session }
+import ./seating { Seating, Seats, has_papers_of, seat_period }
+import ./session { Hall, Session, candidates }
 
 type Rows = List<List<Text>>
 
@@ -13,16 +13,35 @@ data Page { timetable: Rows, hall_totals: Rows, hardship: Rows, verdict: Text }
 pub fn render(session: Session, plan: Plan) -> Text {
   proved require is_all_checked(session, plan)
   claim any lay_out(_) returned text { result == text }
+  claim before lay_out(page) {
+    shows_timetable(page.timetable, session, plan.published().period_of)
+  }
+
   claim before lay_out(page) { shows_hardship(page.hardship, session, plan) }
   claim before lay_out(page) { is_true_verdict(page.verdict, session, plan) }
 
   var seatings = List<Seating>()
   for period in 0..session.periods.size {
+    invariant seatings.size == period
+    invariant every at, seating in seatings {
+      has_papers_of(seating, session, plan.published().period_of, at)
+    }
+
     seatings.push(seat_period(session, plan.published().period_of, period))
   }
 
+  timetable = timetable_rows(session, seatings)
+  prove every paper, period in plan.published().period_of {
+    any cells in timetable[1..] {
+      is_row_for(cells, session, paper, period, candidates(session, paper))
+    }
+  } by {
+    prove has_papers_of(seatings[period], session, plan.published().period_of, period)
+    prove any seats in seatings[period].papers { seats.paper == paper }
+  }
+
   lay_out(Page {
-    timetable: timetable_rows(session, seatings),
+    timetable,
     hall_totals: hall_rows(session, seatings),
     hardship: hardship_rows(plan),
     verdict: verdict(plan),
@@ -39,6 +58,23 @@ fn lay_out(page: Page) -> Text {
 }
 
 fn timetable_rows(session: Session, seatings: [Seating]) -> Rows {
+  claim result.size >= 1
+  claim every period, seating in seatings {
+    every seats in seating.papers {
+      any cells in result[1..] {
+        is_row_for(cells, session, seats.paper, period, seats.in_hall.sum())
+      }
+    }
+  }
+
+  claim every cells in result[1..] {
+    any period, seating in seatings {
+      any seats in seating.papers {
+        is_row_for(cells, session, seats.paper, period, seats.in_hall.sum())
+      }
+    }
+  }
+
   var rows: Rows = [["Period", "Paper", "Candidates", "Halls"]]
   for period, seating in seatings {
     for seats in seating.papers {
@@ -104,6 +140,30 @@ fn number_table(rows: [List<Text>]) -> Text {
 }
 
 // What the page has to say. These work from the timetables, and not from the plan's recounts.
+
+// Every paper is listed, and each row has a paper with its own period and its number of candidates.
+spec fn shows_timetable(rows: Rows, session: Session, period_of: [Size]) -> Bool {
+  rows.size >= 1
+    and (every paper, period in period_of {
+      any cells in rows[1..] {
+        is_row_for(cells, session, paper, period, candidates(session, paper))
+      }
+    })
+    and every cells in rows[1..] {
+      any paper, period in period_of {
+        is_row_for(cells, session, paper, period, candidates(session, paper))
+      }
+    }
+}
+
+spec fn is_row_for(cells: [Text], session: Session, paper: Int, period: Int, count: Int) -> Bool {
+  opaque
+  cells is [when, name, how_many, _]
+    and session.periods.get(period) is some(times)
+    and when == "{times}"
+    and session.papers.get(paper) == name
+    and how_many == signed_decimal(count)
+}
 
 // Each column has the counts and the score of the timetable that its heading names.
 spec fn shows_hardship(rows: Rows, session: Session, plan: Plan) -> Bool {

@@ -20,6 +20,7 @@ pub fn seat_period(session: Session, period_of: [Size], period: Size) -> Seating
   claim is_permutation(result.papers.map(seats => seats.paper), papers_in(period_of, period))
   claim every seats in result.papers { seats.in_hall.sum() == candidates(session, seats.paper) }
   claim has_true_totals(result, session.halls)
+  claim has_papers_of(result, session, period_of, period)
 
   counts = session.candidate_counts()
   var papers = List<Size>()
@@ -43,6 +44,23 @@ pub fn seat_period(session: Session, period_of: [Size], period: Size) -> Seating
 
 spec fn papers_in(period_of: [Size], period: Int) -> [Int] {
   range_list(0, period_of.size).filter(paper => period_of.get(paper) == period)
+}
+
+// It seats all the candidates of each of this period's papers, and has no other paper.
+pub spec fn has_papers_of(
+  seating: Seating,
+  session: Session,
+  period_of: [Size],
+  period: Int,
+) -> Bool {
+  (every seats in seating.papers {
+    period_of.get(seats.paper) == period and seats.in_hall.sum() == candidates(session, seats.paper)
+  })
+    and every paper, its_period in period_of {
+      if its_period == period {
+        any seats in seating.papers { seats.paper == paper }
+      }
+    }
 }
 
 // Each hall's total is what the papers put in it, and no more than its desks.
