@@ -17,6 +17,17 @@ claim before io.write_stdout(page) {
   }
 }
 
+// The plan is made with the tries that were asked for, from the files that were named.
+claim before make_plan(session, tries) {
+  any cli.read<Options>(_, _, _, _, _) returned options {
+    tries == options.tries and any read_files(named) returned files {
+      identical(named, options) and any read_session(given) returned parsed {
+        given == files and identical(parsed, session)
+      }
+    }
+  }
+}
+
 claim never uses Stdout except [io.write_stdout, cli.read, cli.report]
 
 // Prints an exam timetable that spaces out each student's papers.
@@ -41,12 +52,26 @@ table Exit     | code: u8 {
 type Failure { exit: Exit, message: Text }
 
 fn read_files(options: Options) -> Files {
+  claim if succeeds {
+    was_read(options.enrollments, result.enrollments)
+      and was_read(options.periods, result.periods)
+      and was_read(options.halls, result.halls)
+  }
+
+  claim if succeeds and options.together is some(file) {
+    result.together is some(text) and was_read(file, text)
+  }
+
   Files {
     enrollments: io.read_text(options.enrollments.path()),
     periods: io.read_text(options.periods.path()),
     halls: io.read_text(options.halls.path()),
     together: if options.together is some(file) { io.read_text(file.path()) } else { none },
   }
+}
+
+spec fn was_read(file: cli.File, text: Str) -> Bool {
+  any io.read_text(path, _) returned contents { path == file.path() and contents == text }
 }
 
 fn file_name(options: Options, source: Source) -> Text {

@@ -59,6 +59,15 @@ pub fn make_plan(session: Session, tries: Size) -> Plan {
     }
   }
 
+  // The new timetable is the one that the search made from the same draft, with these tries.
+  claim if succeeds {
+    any spread_out(_, start, allowed) returned spread {
+      start == result.draft.period_of
+        and allowed == tries
+        and spread == result.chain_swaps.period_of
+    }
+  }
+
   // The published timetable is never harder than the one that Python returned.
   claim if succeeds {
     any OldTimetabler.improve(_, _) returned old_timetable {

@@ -1,5 +1,4 @@
-// Chooses which chains to swap. Nothing here is proved, so its caller checks and recounts the
-// result.
+// Chooses which chains to swap. The result isn't proved, so its caller checks and recounts it.
 import random
 import ./chains { Board }
 import ./session { Session }
@@ -7,6 +6,8 @@ import ./session { Session }
 // Returns a timetable that's no harder than the draft, and that no single swap can improve. The
 // draft has to be sound. `tries` is how many random swaps to consider on the way.
 pub fn spread_out(session: Session, draft: [Size], tries: Size) -> List<Size> {
+  claim anneal(tries: tries) called
+
   var board = Board(session, draft)
   descend(edit board)
   var best = Board(session, anneal(board, tries))
