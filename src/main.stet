@@ -108,7 +108,8 @@ fn run(options: Options) {
 }
 
 fn main() -> u8 {
-  options = cli.read<Options>("spread-exams") catch e { return cli.report(e) }
+  // Otherwise a second --together would silently replace the first.
+  options = cli.read<Options>("spread-exams", reject_repeats: true) catch e { return cli.report(e) }
   run(options) catch failure {
     return io.report(failure.exit.code, "spread-exams: {system.unquoted_line(failure.message)}")
   }

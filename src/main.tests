@@ -84,6 +84,15 @@ test "a missing or mistaken file is named, and the exit code is 2" with scenario
   })
 }
 
+// Using only the last file would let the first one's groups run apart.
+test "a second file of groups is refused" with scenarios {
+  with_tool(() => {
+    scenarios.write_file("more", "group,paper\nsmall,Biology\nsmall,German\n")
+    expect run_command("enrollments periods halls --together together --together more")
+      == refusal(2, "--together was given twice (see --help)")
+  })
+}
+
 test "with no timetable, nothing is published and the exit code is 1" with scenarios {
   with_tool(() => {
     scenarios.write_file("closet", "hall,desks\nCloset,2\n")
