@@ -20,7 +20,17 @@ PeriodRow is csv.Csv
 HallRow is csv.Csv
 TogetherRow is csv.Csv
 
+const trimmed = csv.RecordOptions { trim_cells: true }
+
 pub fn read_session(files: Files) -> Session {
+  // The session has just what the CSV library finds in the files.
+  claim if succeeds {
+    csv.decode<EnrollmentRow>(files.enrollments, ',', trimmed) returns rows
+      and has_enrollments(result.students, result.papers, rows)
+  }
+
+  claim if succeeds { result.papers.all_distinct(name => name) }
+
   enrollments = read_rows<EnrollmentRow>(:enrollments, files.enrollments)
   if enrollments.is_empty() {
     fail BadInput { source: :enrollments, message: "it has no enrollments" }
@@ -38,14 +48,26 @@ pub fn read_session(files: Files) -> Session {
 }
 
 fn read_rows<T: csv.Csv + Owned>(source: Source, text: Str) -> List<T> {
-  csv.decode<T>(text, ',', csv.RecordOptions { trim_cells: true }) catch e {
-    fail BadInput { source, message: "{e}" }
-  }
+  csv.decode<T>(text, ',', trimmed) catch e { fail BadInput { source, message: "{e}" } }
 }
 
 fn group_by_student(enrollments: [EnrollmentRow], papers: Set<Text>) -> List<Student> {
+  claim has_enrollments(result, papers.keys(), enrollments)
+
   var taken = Map<Text, List<Size>>()
-  for row in enrollments {
+  for at, row in enrollments {
+    invariant every done in enrollments[..at] {
+      taken.get(done.student) is some(numbers) and is_among(papers.keys(), numbers, done.paper)
+    }
+
+    invariant every name, numbers in taken {
+      every paper in numbers {
+        any done in enrollments[..at] {
+          done.student == name and papers.keys().get(paper) == done.paper
+        }
+      }
+    }
+
     paper = papers.position(row.paper) else panic("the papers come from these rows")
     taken.get_or_insert(row.student, []).push_unique(paper)
   }
@@ -95,4 +117,27 @@ fn read_halls(text: Str) -> List<Hall> {
   }
 
   halls
+}
+
+// What it means for a session to have the files' rows.
+
+// Each row is there, nothing else is, and no student is split into two.
+spec fn has_enrollments(students: [Student], papers: [Text], rows: [EnrollmentRow]) -> Bool {
+  students.all_distinct(student => student.name)
+    and (every row in rows {
+      any student in students {
+        student.name == row.student and is_among(papers, student.papers, row.paper)
+      }
+    })
+    and every student in students {
+      every paper in student.papers {
+        any row in rows {
+          row.student == student.name and papers.get(paper) == row.paper
+        }
+      }
+    }
+}
+
+spec fn is_among(papers: [Text], numbers: [Size], name: Str) -> Bool {
+  any paper in numbers { papers.get(paper) == name }
 }
