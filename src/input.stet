@@ -29,7 +29,23 @@ pub fn read_session(files: Files) -> Session {
       and has_enrollments(result.students, result.papers, rows)
   }
 
+  claim if succeeds and files.together is some(text) {
+    csv.decode<TogetherRow>(text, ',', trimmed) returns rows
+      and has_groups(result.together, result.papers, rows)
+  }
+
+  claim if succeeds {
+    csv.decode<PeriodRow>(files.periods, ',', trimmed) returns rows
+      and has_periods(result.periods, rows)
+  }
+
+  claim if succeeds {
+    csv.decode<HallRow>(files.halls, ',', trimmed) returns rows and has_halls(result.halls, rows)
+  }
+
+  claim if succeeds and files.together is none { result.together.is_empty() }
   claim if succeeds { result.papers.all_distinct(name => name) }
+  claim if succeeds { never_overlap(result.periods) }
 
   enrollments = read_rows<EnrollmentRow>(:enrollments, files.enrollments)
   if enrollments.is_empty() {
@@ -76,8 +92,26 @@ fn group_by_student(enrollments: [EnrollmentRow], papers: Set<Text>) -> List<Stu
 }
 
 fn read_groups(text: Str, papers: Set<Text>) -> List<List<Size>> {
+  claim if succeeds {
+    csv.decode<TogetherRow>(text, ',', trimmed) returns found
+      and has_groups(result, papers.keys(), found)
+  }
+
+  rows = read_rows<TogetherRow>(:together, text)
   var groups = Map<Text, List<Size>>()
-  for row in read_rows<TogetherRow>(:together, text) {
+  for at, row in rows {
+    invariant every done in rows[..at] {
+      groups.get(done.group) is some(numbers) and is_among(papers.keys(), numbers, done.paper)
+    }
+
+    invariant every name, numbers in groups {
+      every paper in numbers {
+        any done in rows[..at] {
+          done.group == name and papers.keys().get(paper) == done.paper
+        }
+      }
+    }
+
     // Skipping a misspelled name would let the real paper run apart from its group.
     paper = papers.position(row.paper)
       else fail BadInput { source: :together, message: "nobody is enrolled in {row.paper}" }
@@ -88,11 +122,19 @@ fn read_groups(text: Str, papers: Set<Text>) -> List<List<Size>> {
 }
 
 fn read_periods(text: Str) -> List<Period> {
+  claim if succeeds {
+    csv.decode<PeriodRow>(text, ',', trimmed) returns rows and has_periods(result, rows)
+  }
+
+  claim if succeeds { never_overlap(result) }
+
   periods = read_rows<PeriodRow>(:periods, text)
     .map(row => Period { date: row.date, start: row.start, end: row.end })
     .sorted_by(period => (period.day(), period.start.ms_since_midnight()))
 
   for at, period in periods {
+    invariant never_overlap(periods[..at])
+
     if period.end.ms_since_midnight() <= period.start.ms_since_midnight() {
       fail BadInput { source: :periods, message: "{period} has to end after it starts" }
     }
@@ -107,6 +149,10 @@ fn read_periods(text: Str) -> List<Period> {
 }
 
 fn read_halls(text: Str) -> List<Hall> {
+  claim if succeeds {
+    csv.decode<HallRow>(text, ',', trimmed) returns rows and has_halls(result, rows)
+  }
+
   var halls = List<Hall>(), names = Set<Text>()
   for row in read_rows<HallRow>(:halls, text) {
     if not names.add(row.hall) {
@@ -136,6 +182,61 @@ spec fn has_enrollments(students: [Student], papers: [Text], rows: [EnrollmentRo
         }
       }
     }
+}
+
+// Papers that share a group in the file share one in the session, and no others do.
+spec fn has_groups(groups: [List<Size>], papers: [Text], rows: [TogetherRow]) -> Bool {
+  (every first in rows {
+    every second in rows {
+      if first.group == second.group {
+        any group in groups {
+          is_among(papers, group, first.paper) and is_among(papers, group, second.paper)
+        }
+      }
+    }
+  })
+    and every group in groups {
+      every one in group {
+        every other in group {
+          any first in rows {
+            any second in rows {
+              first.group == second.group
+                and papers.get(one) == first.paper
+                and papers.get(other) == second.paper
+            }
+          }
+        }
+      }
+    }
+}
+
+spec fn has_periods(periods: [Period], rows: [PeriodRow]) -> Bool {
+  is_permutation(periods, rows.map(row => Period {
+    date: row.date,
+    start: row.start,
+    end: row.end,
+  }))
+}
+
+// No hall is there twice, since its desks would then count twice.
+spec fn has_halls(halls: [Hall], rows: [HallRow]) -> Bool {
+  halls == rows.map(row => Hall { name: row.hall, desks: row.desks })
+    and halls.all_distinct(hall => hall.name)
+}
+
+// Each period ends after it starts, and before any later one does. So exams in different periods
+// are never at once.
+spec fn never_overlap(periods: [Period]) -> Bool {
+  every at, later in periods {
+    instant(later.date, later.start) < instant(later.date, later.end)
+      and every earlier in periods[..at] {
+        instant(earlier.date, earlier.end) <= instant(later.date, later.start)
+      }
+  }
+}
+
+spec fn instant(date: time.Date, at: time.TimeOfDay) -> Int {
+  (((date.day_number() * 24 + at.hour) * 60 + at.minute) * 60 + at.second) * 1000 + at.ms
 }
 
 spec fn is_among(papers: [Text], numbers: [Size], name: Str) -> Bool {
