@@ -2,6 +2,7 @@
 import csv
 import time
 import ./session { Hall, Period, Session, Student }
+import ./timetable { is_sound }
 
 pub data Files { enrollments: Text, periods: Text, halls: Text, together: Text? = none }
 
@@ -165,6 +166,39 @@ fn read_halls(text: Str) -> List<Hall> {
   halls
 }
 
+// The harm that a mistake in reading would do, in the files' own names and times: however a sound
+// timetable is found, it can't have a clash or part a group.
+pub proof fn sound_timetables_suit_the_files(files: Files, session: Session, period_of: [Size]) {
+  require read_session(files) returns parsed and identical(parsed, session)
+  require is_sound(session, period_of)
+
+  claim csv.decode<EnrollmentRow>(files.enrollments, ',', trimmed) returns rows
+    and every first in rows {
+      every second in rows {
+        if first.student == second.student and first.paper != second.paper {
+          period_named(session, period_of, first.paper) is some(one)
+            and period_named(session, period_of, second.paper) is some(other)
+            and (ends_before(one, other) or ends_before(other, one))
+        }
+      }
+    }
+
+  claim if files.together is some(text) {
+    csv.decode<TogetherRow>(text, ',', trimmed) returns rows and every first in rows {
+      every second in rows {
+        if first.group == second.group {
+          period_named(session, period_of, first.paper) is some(one)
+            and period_named(session, period_of, second.paper) == one
+        }
+      }
+    }
+  }
+}
+
+spec fn period_named(session: Session, period_of: [Size], paper: Str) -> Period? {
+  session.periods.get(try period_of.get(try session.papers.find_where(name => name == paper)))
+}
+
 // What it means for a session to have the files' rows.
 
 // Each row is there, nothing else is, and no student is split into two.
@@ -229,10 +263,12 @@ spec fn has_halls(halls: [Hall], rows: [HallRow]) -> Bool {
 spec fn never_overlap(periods: [Period]) -> Bool {
   every at, later in periods {
     instant(later.date, later.start) < instant(later.date, later.end)
-      and every earlier in periods[..at] {
-        instant(earlier.date, earlier.end) <= instant(later.date, later.start)
-      }
+      and every earlier in periods[..at] { ends_before(earlier, later) }
   }
+}
+
+spec fn ends_before(earlier: Period, later: Period) -> Bool {
+  instant(earlier.date, earlier.end) <= instant(later.date, later.start)
 }
 
 spec fn instant(date: time.Date, at: time.TimeOfDay) -> Int {
