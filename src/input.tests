@@ -43,6 +43,104 @@ test "a spreadsheet's export is read, and a repeated enrollment counts once" {
   expect session.students == [Student { name: "Lee, Ann", papers: [0] }]
 }
 
+// Names that a careless reader would merge, cut short or skip.
+table Awkward | text: Str {
+  plain       | "Art"
+  lower_case  | "art"
+  longer      | "Art 2"
+  comma       | "Art, 2"
+  quoted      | "\"Art\""
+  comment     | "#Art"
+  header      | "paper"
+  accented    | "Árt"
+  number      | "7"
+  padded      | "007"
+}
+
+// The ways in which programs write one table.
+data Dialect {
+  has_bom: Bool,
+  has_crlf: Bool,
+  has_gaps: Bool,
+  is_quoted: Bool,
+  is_reordered: Bool,
+  has_last_newline: Bool,
+}
+
+fn Dialect.write(self, owner: Str, rows: [(Awkward, Awkward)]) -> Text {
+  ending = if @has_crlf { "\r\n" } else { "\n" }
+  lines = [@line(owner, "paper")] + rows.map(row => @line(row.0.text, row.1.text))
+  var text = Text(if @has_bom { "\u{feff}" } else { "" })
+  text.add(lines.join(ending.repeat(if @has_gaps { 2 } else { 1 })))
+  if @has_last_newline { text.add(ending) }
+  text
+}
+
+fn Dialect.line(self, owner: Str, paper: Str) -> Text {
+  if @is_reordered { "{@cell(paper)},note,{@cell(owner)}" } else { "{@cell(owner)},{@cell(paper)}" }
+}
+
+fn Dialect.cell(self, name: Str) -> Text {
+  padded = if @has_gaps { " {name}\t" } else { Text(name) }
+  if @is_quoted or name.has(',') or name.has('"') {
+    "\"{padded.replace("\"", "\"\"")}\""
+  } else {
+    padded
+  }
+}
+
+// The model: the papers on the rows of each student or group, in order of first appearance.
+fn papers_by_owner(rows: [(Awkward, Awkward)]) -> List<List<Text>> {
+  Set.of(rows.map(row => row.0)).map(
+    owner => Awkward.all
+      .filter(paper => rows.has((owner, paper)))
+      .map(paper => Text(paper.text))
+      .sorted()
+  )
+}
+
+fn Session.names_of(self, papers: [Size]) -> List<Text> {
+  papers.map(paper => @papers[paper]).sorted()
+}
+
+// The proofs start from the CSV library's rows, and say nothing of files that are refused.
+test "valid files are accepted, with every enrollment and group, however they're written" (
+  enrolled: List<(Awkward, Awkward)>,
+  grouped: List<(Awkward, Awkward)>,
+  dialect: Dialect,
+) {
+  files = Files {
+    ..valid_files(),
+    enrollments: dialect.write("student", enrolled),
+    together: dialect.write("group", grouped),
+  }
+
+  if enrolled.is_empty() {
+    expect read_session(files) fails BadInput { source: :enrollments, .. }
+    return
+  }
+
+  known = grouped.filter(row => enrolled.any(other => other.1 == row.1))
+  if known != grouped {
+    expect read_session(files) fails BadInput { source: :together, .. }
+  }
+
+  session = read_session(Files { ..files, together: dialect.write("group", known) })
+  expect session.papers == Set.of(enrolled.map(row => Text(row.1.text))).keys().sorted()
+  expect session.students.map(student => student.name)
+    == Set.of(enrolled.map(row => Text(row.0.text))).keys()
+  expect session.students.map(student => session.names_of(student.papers))
+    == papers_by_owner(enrolled)
+  expect session.together.map(group => session.names_of(group)) == papers_by_owner(known)
+}
+
+test "a row with a cell too many or too few is refused, and not skipped" {
+  row = each("Bo", "Bo,Art,Latin")
+  problem = "a row has a different number of cells than the header, on line 3"
+  expect complaint(:enrollments, "student,paper\nAnn,Art\n{row}\nCy,Art\n") == problem
+  expect complaint(:together, "group,paper\narts,Art\n{row}\n") == problem
+}
+
 test "mistakes in enrollments and groups are refused" {
   expect complaint(:enrollments, "student,paper\n") == "it has no enrollments"
   expect complaint(:enrollments, "student,paper\nAnn, \n") == "paper: can't be blank, on line 2"
