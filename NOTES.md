@@ -17,10 +17,11 @@
 - If the two timetables have the same score, the old one is published.
 - The same files and options always give the same timetable.
 - Two exams are back to back if their periods are neighbors on one day, however long the break between them.
-- Names must match exactly, including case, once the spaces around them are dropped. Two students with one name are one student, so use candidate numbers.
+- Names must match exactly, including case, once the plain spaces and tabs around them are dropped. Two students with one name are one student, so use candidate numbers.
 - A repeated enrollment counts once, extra columns are ignored, and periods may be listed in any order.
 - Groups that have a paper in common all run together. If a student takes two papers that must run together, there's no timetable, and the message names the student.
 - These are refused: a file of enrollments with none in it, a blank name, a group's paper that nobody takes, a hall that's listed twice, periods that overlap, and a period that doesn't end later on the day that it starts.
+- A name that starts or ends with any other kind of space, such as a no-break space, is refused.
 - An option that's given twice is refused, so all the groups go in one `--together` file.
 - In each period the largest paper is seated first, in the first hall that holds it whole. If no hall does, it fills the halls' free desks in order.
 - If the Python fails or returns a timetable that breaks a rule, nothing is published, since there's no old score to beat.

@@ -1,6 +1,7 @@
 // Reads a Session from the text of its CSV files.
 import csv
 import time
+import unicode
 import ./session { Hall, Period, Session, Student }
 import ./timetable { is_sound }
 
@@ -9,7 +10,11 @@ pub data Files { enrollments: Text, periods: Text, halls: Text, together: Text? 
 pub type Source = enrollments | periods | halls | together
 pub data BadInput { source: Source, message: Text }
 
-type Name = Text where not it.is_empty(), "can't be blank"
+// Only plain spaces and tabs are dropped from around a cell. Any other would make two students of
+// one.
+type Name = Text
+  where not it.is_empty(), "can't be blank",
+    it == unicode.trim(it), "can't start or end with a special space, such as a no-break space"
 
 data EnrollmentRow { student: Name, paper: Name }
 data PeriodRow { date: time.Date, start: time.TimeOfDay, end: time.TimeOfDay }

@@ -141,6 +141,12 @@ test "a row with a cell too many or too few is refused, and not skipped" {
   expect complaint(:together, "group,paper\narts,Art\n{row}\n") == problem
 }
 
+test "a space that isn't dropped can't split one student into two" {
+  name = each("Ann\u{a0}", "\u{a0}Ann", "Ann\u{3000}", "\u{a0}")
+  expect complaint(:enrollments, "student,paper\nAnn,Art\n{name},Latin\n")
+    == "student: can't start or end with a special space, such as a no-break space, on line 3"
+}
+
 test "mistakes in enrollments and groups are refused" {
   expect complaint(:enrollments, "student,paper\n") == "it has no enrollments"
   expect complaint(:enrollments, "student,paper\nAnn, \n") == "paper: can't be blank, on line 2"
