@@ -70,7 +70,37 @@ pub fn read_session(files: Files) -> Session {
 }
 
 fn read_rows<T: csv.Csv + Owned>(source: Source, text: Str) -> List<T> {
+  swallowed = find_swallowed_rows(text) catch e { fail BadInput { source, message: "{e}" } }
+  if swallowed is some(line) {
+    message = "a pair of quotes takes in what look like other rows, starting on line {line}"
+    fail BadInput { source, message }
+  }
+
   csv.decode<T>(text, ',', trimmed) catch e { fail BadInput { source, message: "{e}" } }
+}
+
+// Two stray quotes in a column, such as ditto marks, make one cell of all that's between them.
+// That's valid CSV, but rows would be lost. Returns the line of the first such pair.
+fn find_swallowed_rows(text: Str) -> Size? {
+  if not text.has('"') { return none }
+
+  var reader = csv.reader(text, ',')
+  while reader.next() {
+    for column, cell in reader.row {
+      if looks_like_rows(cell, column, reader.row.size) { return reader.line }
+    }
+  }
+
+  none
+}
+
+// Returns true if the cell's row would be several whole rows without the cell's quotes.
+fn looks_like_rows(cell: Str, column: Size, columns: Size) -> Bool {
+  if not cell.has('\n') { return false }
+
+  unquoted = ",".repeat(column) + cell + ",".repeat(columns - column - 1)
+  lines = unquoted.lines().filter(line => not line.is_empty())
+  lines.size > 1 and lines.all(line => line.count(",") == columns - 1)
 }
 
 fn group_by_student(enrollments: [EnrollmentRow], papers: Set<Text>) -> List<Student> {

@@ -141,6 +141,32 @@ test "a row with a cell too many or too few is refused, and not skipped" {
   expect complaint(:together, "group,paper\narts,Art\n{row}\n") == problem
 }
 
+fn stray_quotes(line: Int) -> Text {
+  "a pair of quotes takes in what look like other rows, starting on line {line}"
+}
+
+// Each is valid CSV, and loses a row, which could hide a clash or part a group.
+test "rows between two stray quotes or ditto marks are refused, in any column" {
+  known = "student,paper,year\nBo,Latin,11\nCy,Greek,11\n"
+  rows = each(
+    "Ann,Art,\"\nAnn,Latin,\"\n",
+    "Ann,Art,\"\r\n\r\nAnn,Latin,\"",
+    "\"Lee, Ann\",Art,\"11\nDi,Art,11\nDi,Latin,11\"\n",
+    "Bo,\"Art,11\nAnn,Latin,11\nCy,Art\",11\n",
+    "\",Art,11\n\",Latin,11\n",
+  )
+
+  expect complaint(:enrollments, known + rows) == stray_quotes(4)
+  expect complaint(:together, "group,paper\nold,Latin\n\",Greek\n\",Art\n") == stray_quotes(3)
+  expect complaint(:together, "group,paper,\"note\nold,Latin,\"\nold,Greek,\n") == stray_quotes(1)
+}
+
+test "a note may have line breaks and commas" {
+  enrollments = "student,paper,note\nAnn,Art,\"Extra time,\nand a scribe\"\nAnn,Latin,\"a, b, c\"\nBo,Art,\"\n\""
+  session = read_session(Files { ..valid_files(), enrollments, together: none })
+  expect session.students.map(student => student.papers) == [[0, 1], [0]]
+}
+
 test "a space that isn't dropped can't split one student into two" {
   name = each("Ann\u{a0}", "\u{a0}Ann", "Ann\u{3000}", "\u{a0}")
   expect complaint(:enrollments, "student,paper\nAnn,Art\n{name},Latin\n")
