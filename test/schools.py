@@ -4,6 +4,7 @@ The audit works from the printed page and the made-up enrollments, and shares no
 """
 
 import csv
+import dataclasses
 import datetime
 import itertools
 import os
@@ -12,32 +13,24 @@ import re
 import subprocess
 from collections import Counter, defaultdict
 
+MONDAY = datetime.date(2027, 5, 10)
 TIMES = [("09:00", "11:00"), ("12:00", "14:00"), ("15:00", "17:00")]
 
+# The hardship table's rows, in order, with their points.
+BURDENS = {
+    "Exams after a day's second": 100,
+    "Pairs back to back": 10,
+    "Other pairs on one day": 5,
+    "Pairs on consecutive days": 1,
+}
 
+
+@dataclasses.dataclass
 class Session:
-    """Each student belongs to a course, and takes its two core papers and some of its options."""
-
-    def __init__(self, seed, courses, papers_per_course, students, papers_each, weekdays, halls):
-        chance = random.Random(seed)
-        papers = [[f"C{course:03}-{at:02}" for at in range(papers_per_course)] for course in range(courses)]
-
-        # A course's last two papers are tiers of one subject, so they run together and nobody takes both.
-        self.together = [course[-2:] for course in papers]
-        self.enrollments = {}
-        for student in range(students):
-            course = chance.choice(papers)
-            options = course[2:-2] + [chance.choice(course[-2:])]
-            taken = course[:2] + chance.sample(options, papers_each - 2)
-            if chance.random() < 0.1:  # Some swap a paper for one from another course.
-                elsewhere = chance.choice(chance.choice(papers)[2:-2])
-                taken[-1] = taken[-1] if elsewhere in taken else elsewhere
-            self.enrollments[f"S{student}"] = taken
-
-        monday = datetime.date(2027, 5, 10)
-        dates = [monday + datetime.timedelta(days=day // 5 * 7 + day % 5) for day in range(weekdays)]
-        self.periods = [(date, start, end) for date in dates for start, end in TIMES]
-        self.halls = {f"Hall {number}": desks for number, desks in enumerate(halls, 1)}
+    enrollments: dict  # each student's papers
+    together: list  # groups of papers
+    periods: list  # (date, start, end), in order of time
+    halls: dict  # each hall's desks
 
     def write(self):
         """Writes the four files in the current folder, and returns the program's arguments."""
@@ -46,30 +39,36 @@ class Session:
             + [(student, paper) for student, papers in self.enrollments.items() for paper in papers],
             "periods.csv": [("date", "start", "end"), *self.periods],
             "halls.csv": [("hall", "desks"), *self.halls.items()],
-            "together.csv": [("group", "paper")] + [(group[0], paper) for group in self.together for paper in group],
+            "together.csv": [("group", "paper")]
+            + [(at, paper) for at, group in enumerate(self.together) for paper in group],
         }
         for name, rows in tables.items():
             with open(name, "w", newline="") as file:
                 csv.writer(file, lineterminator="\n").writerows(rows)
         return ["enrollments.csv", "periods.csv", "halls.csv", "--together", "together.csv"]
 
-    def run(self):
-        return subprocess.run([os.environ["PROGRAM"], *self.write()], check=True, stdout=subprocess.PIPE, text=True).stdout
+    def run(self, *options):
+        command = [os.environ["PROGRAM"], *self.write(), *options]
+        return subprocess.run(command, check=True, stdout=subprocess.PIPE, text=True).stdout
 
-    def hardship(self, period_of):
-        total = 0
+    def burdens(self, period_of):
+        """Returns how often each of BURDENS falls on a student."""
+        thirds = back_to_back = same_day = next_day = 0
         for papers in self.enrollments.values():
             periods = sorted(period_of[paper] for paper in papers)
             for first, second in itertools.combinations(periods, 2):
                 apart = (self.periods[second][0] - self.periods[first][0]).days
-                total += {0: 10 if second == first + 1 else 5, 1: 1}.get(apart, 0)
-            total += sum(100 * max(exams - 2, 0) for exams in Counter(self.periods[at][0] for at in periods).values())
-        return total
+                back_to_back += apart == 0 and second == first + 1
+                same_day += apart == 0 and second > first + 1
+                next_day += apart == 1
+            thirds += sum(max(exams - 2, 0) for exams in Counter(self.periods[at][0] for at in periods).values())
+        return [thirds, back_to_back, same_day, next_day]
 
     def audit(self, output):
         """Checks every rule, and returns the printed timetable's score and each stage's printed score."""
-        timetable, hall_totals, hardship = (
-            [re.split(" {2,}", line) for line in section.splitlines()[2:]] for section in output.split("\n\n")[:3]
+        *tables, verdict = output.split("\n\n")
+        (_, *timetable), (hall_names, *hall_totals), hardship = (
+            [re.split(" {2,}", line) for line in table.splitlines()[1:]] for table in tables
         )
         labels = [f"{date} {start}-{end}" for date, start, end in self.periods]
         candidates = Counter(paper for papers in self.enrollments.values() for paper in papers)
@@ -93,12 +92,66 @@ class Session:
             assert [int(total) for total in totals] == [*expected, sum(expected)], f"the totals for {label} add up"
             assert all(seated[label][hall] <= desks for hall, desks in self.halls.items()), f"{label} fits"
 
-        return self.hardship(period_of), [int(score) for score in hardship[-1][1:]]
+        assert hall_names == ["Period", *self.halls, "All halls"]
+        assert [int(desks) for desks in hall_totals[-1][1:]] == [*self.halls.values(), sum(self.halls.values())]
+
+        counts = self.burdens(period_of)
+        return score(counts), audit_hardship(hardship, verdict, counts)
+
+
+def score(counts):
+    return sum(points * count for points, count in zip(BURDENS.values(), counts, strict=True))
+
+
+def audit_hardship(table, verdict, printed_counts):
+    """Checks that the printed timetable is the better one, and that the page says so. Returns each stage's score."""
+    header, *rows, totals = table
+    assert header == ["Burden", "Points each", "Draft", "Single moves", "Chain swaps"]
+    assert [(row[0], int(row[1])) for row in rows] == list(BURDENS.items())
+    stages = [[int(row[column]) for row in rows] for column in (2, 3, 4)]
+    draft, old, new = scores = [score(counts) for counts in stages]
+    assert totals == ["Total score", *map(str, scores)], "each total is its column's points"
+    assert max(old, new) <= draft, "neither stage makes the draft worse"
+
+    if new < old:
+        assert printed_counts == stages[2], "the timetable is the one from chain swaps"
+        saved = "1 point" if old - new == 1 else f"{old - new:,} points"
+        assert verdict == f"Published: the timetable from chain swaps, which saves {saved}.\n"
+    else:
+        assert printed_counts == stages[1], "the timetable is the old one"
+        assert verdict == "Published: the old timetable, from single moves. Chain swaps did no better.\n"
+    return scores
+
+
+def numbered(halls):
+    return {f"Hall {number}": desks for number, desks in enumerate(halls, 1)}
+
+
+def by_course(seed, courses, papers_per_course, students, papers_each, weekdays, halls):
+    """Each student belongs to a course, and takes its two core papers and some of its options."""
+    chance = random.Random(seed)
+    papers = [[f"C{course:03}-{at:02}" for at in range(papers_per_course)] for course in range(courses)]
+
+    # A course's last two papers are tiers of one subject, so they run together and nobody takes both.
+    together = [course[-2:] for course in papers]
+    enrollments = {}
+    for student in range(students):
+        course = chance.choice(papers)
+        options = course[2:-2] + [chance.choice(course[-2:])]
+        taken = course[:2] + chance.sample(options, papers_each - 2)
+        if chance.random() < 0.1:  # Some swap a paper for one from another course.
+            elsewhere = chance.choice(chance.choice(papers)[2:-2])
+            taken[-1] = taken[-1] if elsewhere in taken else elsewhere
+        enrollments[f"S{student}"] = taken
+
+    dates = [MONDAY + datetime.timedelta(days=day // 5 * 7 + day % 5) for day in range(weekdays)]
+    periods = [(date, start, end) for date in dates for start, end in TIMES]
+    return Session(enrollments, together, periods, numbered(halls))
 
 
 def school(seed=1):
-    return Session(seed, courses=5, papers_per_course=20, students=1500, papers_each=9, weekdays=10, halls=[400, 200, 90, 60])
+    return by_course(seed, courses=5, papers_per_course=20, students=1500, papers_each=9, weekdays=10, halls=[400, 200, 90, 60])
 
 
 def university(seed=1):
-    return Session(seed, courses=100, papers_per_course=15, students=30_000, papers_each=6, weekdays=12, halls=[600] * 10)
+    return by_course(seed, courses=100, papers_per_course=15, students=30_000, papers_each=6, weekdays=12, halls=[600] * 10)
