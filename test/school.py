@@ -8,6 +8,7 @@ import schools
 
 session = schools.school()
 output = session.run()
-published, (draft, single_moves, chain_swaps) = session.audit(output)
-assert published == chain_swaps < 0.8 * single_moves < draft
+timetable, stages = session.audit(output)
+draft, single_moves, chain_swaps = map(schools.score, stages)
+assert schools.score(session.burdens(timetable)) == chain_swaps < 0.8 * single_moves < draft
 assert session.run() == output, "the same files give the same timetable"

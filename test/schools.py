@@ -65,7 +65,7 @@ class Session:
         return [thirds, back_to_back, same_day, next_day]
 
     def audit(self, output):
-        """Checks every rule, and returns the printed timetable's score and each stage's printed score."""
+        """Checks every rule, and returns the printed timetable, and each stage's printed count of each burden."""
         *tables, verdict = output.split("\n\n")
         (_, *timetable), (hall_names, *hall_totals), hardship = (
             [re.split(" {2,}", line) for line in table.splitlines()[1:]] for table in tables
@@ -95,8 +95,7 @@ class Session:
         assert hall_names == ["Period", *self.halls, "All halls"]
         assert [int(desks) for desks in hall_totals[-1][1:]] == [*self.halls.values(), sum(self.halls.values())]
 
-        counts = self.burdens(period_of)
-        return score(counts), audit_hardship(hardship, verdict, counts)
+        return period_of, audit_hardship(hardship, verdict, self.burdens(period_of))
 
 
 def score(counts):
@@ -104,7 +103,7 @@ def score(counts):
 
 
 def audit_hardship(table, verdict, printed_counts):
-    """Checks that the printed timetable is the better one, and that the page says so. Returns each stage's score."""
+    """Checks that the printed timetable is the better one, and that the page says so. Returns each stage's counts."""
     header, *rows, totals = table
     assert header == ["Burden", "Points each", "Draft", "Single moves", "Chain swaps"]
     assert [(row[0], int(row[1])) for row in rows] == list(BURDENS.items())
@@ -120,7 +119,7 @@ def audit_hardship(table, verdict, printed_counts):
     else:
         assert printed_counts == stages[1], "the timetable is the old one"
         assert verdict == "Published: the old timetable, from single moves. Chain swaps did no better.\n"
-    return scores
+    return stages
 
 
 def numbered(halls):

@@ -7,5 +7,6 @@ sys.dont_write_bytecode = True
 import schools
 
 session = schools.university()
-published, (draft, single_moves, chain_swaps) = session.audit(session.run())
-assert published == chain_swaps < single_moves < draft
+timetable, stages = session.audit(session.run())
+draft, single_moves, chain_swaps = map(schools.score, stages)
+assert schools.score(session.burdens(timetable)) == chain_swaps < single_moves < draft

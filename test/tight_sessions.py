@@ -1,0 +1,89 @@
+#!/usr/bin/env python3
+"""Runs the built program, $PROGRAM, on small sessions with few desks to spare, and audits each page.
+
+Either timetable can win on these. The old module is also called directly, so that the page is
+compared with the real old timetable, and not just with what the program says it was.
+"""
+
+import datetime
+import pathlib
+import random
+import sys
+from collections import Counter
+
+sys.dont_write_bytecode = True
+sys.path.insert(0, str(pathlib.Path(__file__).resolve().parent.parent / "legacy"))
+import schools
+import timetabler
+
+TIMES = [*schools.TIMES, ("17:00", "19:00")]
+
+
+def session_of(enrollments, days, halls, together=()):
+    """Papers are letters, and `days` has each period's day, counted from a Monday."""
+    periods = [
+        (schools.MONDAY + datetime.timedelta(days=day), *TIMES[days[:at].count(day)]) for at, day in enumerate(days)
+    ]
+    students = {f"S{number}": list(papers) for number, papers in enumerate(enrollments)}
+    return schools.Session(students, list(together), periods, schools.numbered(halls))
+
+
+def random_session(seed):
+    """Chooses a timetable, and then students and groups that suit it, and barely enough desks."""
+    chance = random.Random(seed)
+    days = sorted(chance.sample([0, 0, 0, 0, 1, 1, 1, 2, 2, 4, 7], chance.randint(3, 7)))
+    period_of = {paper: chance.randrange(len(days)) for paper in "ABCDEFGHI"[: chance.randint(4, 9)]}
+    enrollments = [
+        {period_of[paper]: paper for paper in chance.sample(list(period_of), chance.randint(2, 4))}.values()
+        for _ in range(chance.randint(3, 8))
+    ]
+    taken = [paper for papers in enrollments for paper in papers]
+    together = [
+        [paper for paper in chance.sample(taken, 3) if period_of[paper] == period_of[first]] + [first]
+        for first in chance.sample(taken, chance.randint(0, 3))
+    ]
+    desks = max(Counter(period_of[paper] for paper in taken).values()) + chance.randint(0, 1)
+    first_hall = chance.randint(0, desks)
+    return session_of(enrollments, days, [first_hall, desks - first_hall], together)
+
+
+def old_timetables(session):
+    """Returns the old module's draft, and its timetable after single moves."""
+    names = sorted({paper for papers in session.enrollments.values() for paper in papers})
+    school = timetabler.School(
+        len(names),
+        [[names.index(paper) for paper in papers] for papers in session.enrollments.values()],
+        [[names.index(paper) for paper in group] for group in session.together],
+        [date.toordinal() for date, _, _ in session.periods],
+        sum(session.halls.values()),
+    )
+    draft = timetabler.draft(school)
+    return dict(zip(names, draft)), dict(zip(names, timetabler.improve(school, draft)))
+
+
+def winner(session, *options):
+    """Audits a run, and returns "old", "new" or "tie"."""
+    published, stages = session.audit(session.run(*options))
+    draft, old = old_timetables(session)
+    assert stages[:2] == [session.burdens(draft), session.burdens(old)], "these columns are the old module's"
+    old_score, new_score = schools.score(session.burdens(old)), schools.score(stages[2])
+    assert schools.score(session.burdens(published)) <= old_score, "it's never harder than the old timetable"
+    if new_score < old_score:
+        return "new"
+    assert published == old, "the old timetable is printed as it is"
+    return "old" if old_score < new_score else "tie"
+
+
+# Single moves are strictly better on these, even after the default number of tries.
+assert winner(session_of(["DEF", "ACD", "BF", "BEF"], days=[0, 0, 1, 1, 2, 2], halls=[2, 1])) == "old"
+assert winner(session_of(["CE", "CD", "BD", "BCE", "CD", "BCD"], days=[0, 0, 1, 1, 2, 2], halls=[5])) == "old"
+
+winners = Counter()
+for seed in range(300):
+    session = random_session(seed)
+    try:
+        winners[winner(session, "--tries", "0" if seed % 2 else "1000")] += 1
+    except Exception as problem:
+        problem.add_note(f"seed {seed}: {session}")
+        raise
+assert set(winners) == {"old", "new", "tie"}, winners
