@@ -1,7 +1,7 @@
 // The way in to the school's old Python module, legacy/timetabler.py. old_timetabler.py answers the
 // port. Nothing is proved about the Python, so check every timetable that it returns.
 import glue
-import ./session { Session }
+import ./session { Session, all_desks }
 
 // A session in the old module's terms.
 pub data Request {
@@ -28,4 +28,13 @@ pub fn Request.new(session: Session) -> Request {
     days: session.periods.map(period => period.day()),
     desks: session.desks(),
   }
+}
+
+// The request has all of the session. With less, the old timetable could be too easy to beat.
+pub spec fn describes(request: Request, session: Session) -> Bool {
+  request.paper_count == session.papers.size
+    and request.enrollments == session.students.map(student => student.papers)
+    and request.together == session.together
+    and request.days == session.periods.map(period => Int(period.date.day_number()))
+    and request.desks == all_desks(session)
 }

@@ -1,7 +1,7 @@
 // Improves one draft in the old way and in the new, checks and recounts both timetables, and
 // chooses which to publish.
 import ./hardship { Burden, Hardship, recount, total_count, total_hardship }
-import ./old_timetabler { OldTimetabler, Request }
+import ./old_timetabler { OldTimetabler, Request, describes }
 import ./search { spread_out }
 import ./session { Session }
 import ./sittings { find_obstacle }
@@ -46,6 +46,10 @@ pub fn Plan.published(self) -> read Scored {
 pub fn make_plan(session: Session, tries: Size) -> Plan {
   claim if succeeds { is_checked(session, result.published()) }
   claim if succeeds { is_all_checked(session, result) }
+
+  // Python is asked about this session.
+  claim before OldTimetabler.draft(asked) { describes(asked, session) }
+  claim before OldTimetabler.improve(asked, _) { describes(asked, session) }
 
   // The draft is the one that Python returned.
   claim if succeeds {
