@@ -1,5 +1,7 @@
 // These tests run the real main, and the real Python, on a simulated machine.
+import glue
 import server/scenarios { CommandResult, run_command }
+import ./old_timetabler { OldTimetabler }
 
 const enrollments = """
   student,paper
@@ -84,6 +86,16 @@ test "a missing or mistaken file is named, and the exit code is 2" with scenario
   })
 }
 
+test "a mistake is blamed on the file that has it" with scenarios {
+  with_tool(() => {
+    scenarios.write_file("empty", "")
+    arguments = each("empty periods halls", "enrollments empty halls", "enrollments periods empty")
+    outcome = run_command(arguments)
+    expect outcome.exit_code == 2 and outcome.stdout == ""
+    expect outcome.stderr.starts_with("spread-exams: empty: ")
+  })
+}
+
 // Using only the last file would let the first one's groups run apart.
 test "a second file of groups is refused" with scenarios {
   with_tool(() => {
@@ -106,6 +118,23 @@ test "with no timetable, nothing is published and the exit code is 1" with scena
     )
     expect run_command("tangle periods halls")
       == refusal(1, "no timetable was found; try more periods or more desks")
+  })
+}
+
+// `answer_next` stands in for a bug in the Python.
+test "if the Python goes wrong, nothing is published and the exit code is 3" with scenarios {
+  with_tool(() => {
+    OldTimetabler.draft.answer_next(glue.LibraryError { message: "KeyError: 3" })
+    expect run_command("enrollments periods halls")
+      == refusal(3, "the old timetabler failed: KeyError: 3")
+
+    OldTimetabler.draft.answer_next(some([0, 0, 1, 2]))
+    expect run_command("enrollments periods halls")
+      == refusal(3, "the old timetabler's draft is wrong: a student has two exams at once")
+
+    OldTimetabler.improve.answer_next([0, 1, 2, 3])
+    expect run_command("enrollments periods halls --together together")
+      == refusal(3, "the old timetabler's result is wrong: papers that must run together are apart")
   })
 }
 
