@@ -40,14 +40,27 @@ It exits with 1 if it found no timetable, with 2 for a mistake in the arguments 
 
 Neither the Python nor the chain search is proved, so **their timetables are checked on every run**, and nothing is published if one breaks a rule.
 
-**Proved,** for the session as it was read:
-- That check passes exactly the timetables in which every paper has one of the periods, no student has two exams at once, no period needs more desks than exist, and papers that must run together do. A timetable that hasn't passed it is never printed.
-- The recount's total is the hardship score as it's defined at the end of src/hardship.stet.
+**Proved, from the files to the session.** This starts at the rows that Stet's CSV library finds, and covers the files that are accepted.
+- The plan is made from the files that the command line names, and the search is given the `--tries` that it asks for.
+- The session has every enrollment, group, period and hall in those rows, and nothing else. No student, paper or hall is in it twice, and no two periods overlap.
+- So in a timetable that passes the check, two papers that are listed for one student never overlap by the clock, and two that are listed for one group are in the same period.
+
+**Proved, from the session to the plan:**
+- The check passes exactly the timetables in which every paper has one of the periods, no student has two exams at once, no period needs more desks than exist, and papers that must run together do. A timetable that hasn't passed it is never printed.
+- For the draft and for both timetables, the recount's score and its count of each burden are as they're defined at the end of src/hardship.stet.
+- The request that's sent to the Python has all of the session's enrollments, groups, days and desks, and both stages start from the draft that it returned.
 - The published timetable has the lower total of the two, so never a higher one than the timetable that the Python returned.
 - Each of a period's papers is seated once, every candidate has a desk, and each hall's total is what was seated there and no more than its desks.
 
+**Proved, of the page.** This stops at the text of each cell, before the columns are lined up.
+- Every paper is listed, with its period in the published timetable and its number of candidates, and no row says otherwise.
+- Each count and total in the hardship table is true of the timetable that its column names.
+- The last line names the timetable that was published, and the points that it says were saved are the difference between the two scores.
+
 **Only tested:**
-- Reading the files, passing the session to the Python, and laying out the page, including the hardship table's count for each burden. Scripts audit the printed page for a school and a university, with a recount of their own.
+- Turning a file's text into rows, accepting valid files, and refusing stray quotes. Generated files with awkward names are compared with a plain model.
+- Handing the request on to the old module, in src/old_timetabler.py. On 300 small, tight sessions, a script compares the page with that module's own answer. The old timetable wins some of those, the new one wins others, and the rest are ties.
+- Copying the seating into the page's Halls column and its hall totals, the wording of the labels, the "Points each" column, and lining up the columns. Scripts audit the printed page for those sessions, a school and a university, with a recount of their own.
 - That the Python finds a draft. It's a heuristic, and on a very tight session it may give up though a timetable exists.
-- That chain swaps keep the rules and lower the score. They needn't find the best timetable there is.
-- The reasons given for an impossible session, and which hall a paper gets.
+- That chain swaps keep the rules and lower the score, and that the search makes use of its tries. They needn't find the best timetable there is.
+- The reasons given for an impossible session, the exit codes, and which hall a paper gets.
