@@ -12,7 +12,7 @@
 4. The published timetable never has a higher total hardship score than the old one.
 5. No paper is left out: each has one period, and that period exists.
 6. Every candidate has a desk, and no hall is given more candidates than it has desks.
-7. These rules hold for every row of the files. A row is used or its file is refused, and it's never silently dropped.
+7. These rules hold for every row of the files. A row that isn't blank is used, or else its file is refused.
 8. Every count and score on the page is true of the timetable that it's shown for.
 
 ## Other rules

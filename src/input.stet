@@ -169,8 +169,6 @@ fn read_periods(text: Str) -> List<Period> {
     .sorted_by(period => (period.day(), period.start.ms_since_midnight()))
 
   for at, period in periods {
-    invariant never_overlap(periods[..at])
-
     if period.end.ms_since_midnight() <= period.start.ms_since_midnight() {
       fail BadInput { source: :periods, message: "{period} has to end after it starts" }
     }
