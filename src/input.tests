@@ -173,6 +173,34 @@ test "a space that isn't dropped can't split one student into two" {
     == "student: can't start or end with a special space, such as a no-break space, on line 3"
 }
 
+fn two_spellings(both: Str) -> Text {
+  "{both} look like one name; spell them the same, or make them differ more"
+}
+
+test "a student who's spelled in two ways is refused, and the message shows the difference" {
+  (first, second, shown) = each(
+    ("1001", "1001\u{200b}", "'1001' and '1001<U+200B>'"),
+    ("1001", "\u{feff}1001", "'1001' and '<U+FEFF>1001'"),
+    ("Zo\u{eb}", "Zoe\u{308}", "'Zo<U+00EB>' and 'Zoe<U+0308>'"),
+    ("Zoë Lee", "Zoë\u{a0}Lee", "'Zoë Lee' and 'Zoë<U+00A0>Lee'"),
+    ("Ann Lee", "Ann  Lee", "'Ann Lee' and 'Ann  Lee'"),
+    ("ab12", "AB12", "'ab12' and 'AB12'"),
+  )
+
+  expect complaint(:enrollments, "student,paper\n{first},Greek\n{second},Latin\n")
+    == two_spellings(shown)
+}
+
+test "a paper, a group or a hall that's spelled in two ways is refused" {
+  (source, text) = each(
+    (Source.enrollments, "student,paper\nAnn,Greek\nBo,Latin\nCy,Latin\u{200e}\n"),
+    (Source.together, "group,paper\nLatin,Latin\nLatin\u{200e},Greek\n"),
+    (Source.halls, "hall,desks\nLatin,5\nLatin\u{200e},5\n"),
+  )
+
+  expect complaint(source, text) == two_spellings("'Latin' and 'Latin<U+200E>'")
+}
+
 test "mistakes in enrollments and groups are refused" {
   expect complaint(:enrollments, "student,paper\n") == "it has no enrollments"
   expect complaint(:enrollments, "student,paper\nAnn, \n") == "paper: can't be blank, on line 2"
