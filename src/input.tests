@@ -201,6 +201,68 @@ test "a paper, a group or a hall that's spelled in two ways is refused" {
   expect complaint(source, text) == two_spellings("'Latin' and 'Latin<U+200E>'")
 }
 
+table Invisible    | text: Str {
+  zero_width_space | "\u{200b}"
+  joiner           | "\u{200d}"
+  direction_mark   | "\u{200e}"
+  embedding        | "\u{202a}"
+  byte_order_mark  | "\u{feff}"
+  soft_hyphen      | "\u{ad}"
+  selector         | "\u{fe0f}"
+  null             | "\u{0}"
+}
+
+// Changes after which a person would still read the same name.
+type Respelling =
+  | hide(Invisible, u8)
+  | upper
+  | lower
+  | decompose
+  | double_space
+  | no_break_space
+  | tab
+  | wide_digit
+
+fn Respelling.apply(self, name: Str) -> Text {
+  match self {
+    :hide(invisible, position) => {
+      start = name.first_bytes(Int(position) % (name.size + 1))
+      "{start}{invisible.text}{name.trim_prefix(start)}"
+    }
+    :upper => unicode.upper(name)
+    :lower => unicode.lower(name)
+    :decompose => unicode.nfd(name)
+    :double_space => name.replace(" ", "  ")
+    :no_break_space => name.replace(" ", "\u{a0}")
+    :tab => name.replace(" ", "\t")
+    :wide_digit => name.replace("7", "\u{ff17}")
+  }
+}
+
+// A file for each column of names. The two to fill in, $1 and $2, aren't on neighboring rows.
+table NameColumn | source: Source | file: Str {
+  student        | :enrollments   | "student,paper\n$1,Latin\nBo,Art\n$2,Greek"
+  paper          | :enrollments   | "student,paper\nAnn,$1\nBo,Latin\nCy,Greek\nDi,$2"
+  group          | :together      | "group,paper\n$1,Latin\narts,Art\n$2,Greek"
+  hall           | :halls         | "hall,desks\n$1,5\nGym,5\n$2,5"
+}
+
+fn NameColumn.accepts(self, first: Str, second: Str) -> Bool {
+  complaint(@source, @file.replace("$1", first).replace("$2", second)) == "nothing"
+}
+
+test "no column takes two spellings of a name for two names, and either will do by itself" (
+  column: NameColumn,
+  changes: List<Respelling>,
+) {
+  name = each("Zoë Lee 7", "ab7", "Οδός 7", "한국어 7")
+  var respelled = Text(name)
+  for change in changes.first_items(6) { respelled = change.apply(respelled) }
+
+  if respelled != name { expect not column.accepts(name, respelled) }
+  expect column.accepts(respelled, "{name}8")
+}
+
 test "mistakes in enrollments and groups are refused" {
   expect complaint(:enrollments, "student,paper\n") == "it has no enrollments"
   expect complaint(:enrollments, "student,paper\nAnn, \n") == "paper: can't be blank, on line 2"
