@@ -19,7 +19,8 @@
 - If the two timetables have the same score, the old one is published.
 - The same files and options always give the same timetable.
 - Two exams are back to back if their periods are neighbors on one day, however long the break between them.
-- Names must match exactly, including case, once the plain spaces and tabs around them are dropped. Two students with one name are one student, so use candidate numbers.
+- Rows are matched by name, once the plain spaces and tabs around it are dropped. Two students with one name are one student, so use candidate numbers.
+- Two names in one column are refused if they differ only in case, in the kind or number of spaces between words, in invisible characters, or in how a letter was typed (an accent as one character or two, a full-width digit).
 - A repeated enrollment counts once, extra columns are ignored, and periods may be listed in any order.
 - Groups that have a paper in common all run together. If a student takes two papers that must run together, there's no timetable, and the message names the student.
 - These are refused: a file of enrollments with none in it, a blank name, a group's paper that nobody takes, a hall that's listed twice, periods that overlap, and a period that doesn't end later on the day that it starts.

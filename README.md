@@ -42,7 +42,7 @@ Neither the Python nor the chain search is proved, so **their timetables are che
 
 **Proved, from the files to the session.** This starts at the rows that Stet's CSV library finds, and covers the files that are accepted.
 - The plan is made from the files that the command line names, and the search is given the `--tries` that it asks for.
-- The session has every enrollment, group, period and hall in those rows, and no others. No student, paper or hall is in it twice, and no two periods overlap.
+- The session has every enrollment, group, period and hall in those rows, and no others. No student, paper or hall is in it twice, even under two spellings that look alike, and no two periods overlap.
 - So in a timetable that passes the check, two papers that are listed for one student never overlap by the clock, and two that are listed for one group are in the same period.
 
 **Proved, from the session to the plan:**
@@ -59,6 +59,7 @@ Neither the Python nor the chain search is proved, so **their timetables are che
 
 **Only tested:**
 - Turning a file's text into rows, accepting valid files, and refusing stray quotes. Generated files with awkward names are compared with a plain model.
+- Which spellings look alike. NOTES.md has the rule.
 - Handing the request on to the old module, in src/old_timetabler.py. On 300 small, tight sessions, a script compares the page with that module's own answer. The old timetable wins some of those, the new one wins others, and the rest are ties.
 - Copying the seating into the page's Halls column and its hall totals, how labels, dates and times are written, the "Points each" column, and lining up the columns. Scripts audit the printed page for those sessions, a school and a university, with a recount of their own.
 - That the Python finds a draft. It's a heuristic, and on a very tight session it may give up though a timetable exists.

@@ -1,7 +1,7 @@
 // Reads a Session from the text of its CSV files.
 import csv
 import time
-import unicode
+import ./names { Name, appearance, find_look_alikes, has_no_look_alikes }
 import ./session { Hall, Period, Session, Student }
 import ./timetable { is_sound }
 
@@ -9,12 +9,6 @@ pub data Files { enrollments: Text, periods: Text, halls: Text, together: Text? 
 
 pub type Source = enrollments | periods | halls | together
 pub data BadInput { source: Source, message: Text }
-
-// Only plain spaces and tabs are dropped from around a cell. Any other would make two students of
-// one.
-type Name = Text
-  where not it.is_empty(), "can't be blank",
-    it == unicode.trim(it), "can't start or end with a special space, such as a no-break space"
 
 data EnrollmentRow { student: Name, paper: Name }
 data PeriodRow { date: time.Date, start: time.TimeOfDay, end: time.TimeOfDay }
@@ -33,11 +27,13 @@ pub fn read_session(files: Files) -> Session {
   claim if succeeds {
     csv.decode<EnrollmentRow>(files.enrollments, ',', trimmed) returns rows
       and has_enrollments(result.students, result.papers, rows)
+      and has_no_look_alikes(rows.map(row => Text(row.student)))
   }
 
   claim if succeeds and files.together is some(text) {
     csv.decode<TogetherRow>(text, ',', trimmed) returns rows
       and has_groups(result.together, result.papers, rows)
+      and has_no_look_alikes(rows.map(row => Text(row.group)))
   }
 
   claim if succeeds {
@@ -50,13 +46,16 @@ pub fn read_session(files: Files) -> Session {
   }
 
   claim if succeeds and files.together is none { result.together.is_empty() }
-  claim if succeeds { result.papers.all_distinct(name => name) }
+  claim if succeeds { result.papers.all_distinct(name => appearance(name)) }
   claim if succeeds { never_overlap(result.periods) }
 
   enrollments = read_rows<EnrollmentRow>(:enrollments, files.enrollments)
   if enrollments.is_empty() {
     fail BadInput { source: :enrollments, message: "it has no enrollments" }
   }
+
+  check_spellings(:enrollments, enrollments.map(row => Text(row.student)))
+  check_spellings(:enrollments, enrollments.map(row => Text(row.paper)))
 
   // Papers are numbered in order of name, so that the order of the rows doesn't matter.
   papers = Set.of(enrollments.map(row => Text(row.paper)).sorted())
@@ -77,6 +76,12 @@ fn read_rows<T: csv.Csv + Owned>(source: Source, text: Str) -> List<T> {
   }
 
   csv.decode<T>(text, ',', trimmed) catch e { fail BadInput { source, message: "{e}" } }
+}
+
+fn check_spellings(source: Source, column: [Text]) {
+  claim succeeds == has_no_look_alikes(column)
+
+  if find_look_alikes(column) is some(pair) { fail BadInput { source, message: "{pair}" } }
 }
 
 // Two stray quotes in a column, such as ditto marks, make one cell of all that's between them.
@@ -131,9 +136,11 @@ fn read_groups(text: Str, papers: Set<Text>) -> List<List<Size>> {
   claim if succeeds {
     csv.decode<TogetherRow>(text, ',', trimmed) returns found
       and has_groups(result, papers.keys(), found)
+      and has_no_look_alikes(found.map(row => Text(row.group)))
   }
 
   rows = read_rows<TogetherRow>(:together, text)
+  check_spellings(:together, rows.map(row => Text(row.group)))
   var groups = Map<Text, List<Size>>()
   for at, row in rows {
     invariant every done in rows[..at] {
@@ -187,9 +194,11 @@ fn read_halls(text: Str) -> List<Hall> {
     csv.decode<HallRow>(text, ',', trimmed) returns rows and has_halls(result, rows)
   }
 
-  var halls = List<Hall>(), names = Set<Text>()
-  for row in read_rows<HallRow>(:halls, text) {
-    if not names.add(row.hall) {
+  listed = read_rows<HallRow>(:halls, text)
+  check_spellings(:halls, listed.map(row => Text(row.hall)))
+  var halls = List<Hall>(), seen = Set<Text>()
+  for row in listed {
+    if not seen.add(row.hall) {
       fail BadInput { source: :halls, message: "{row.hall} is listed twice" }
     }
 
@@ -208,7 +217,7 @@ pub proof fn sound_timetables_suit_the_files(files: Files, session: Session, per
   claim csv.decode<EnrollmentRow>(files.enrollments, ',', trimmed) returns rows
     and every first in rows {
       every second in rows {
-        if first.student == second.student and first.paper != second.paper {
+        if appearance(first.student) == appearance(second.student) and first.paper != second.paper {
           period_named(session, period_of, first.paper) is some(one)
             and period_named(session, period_of, second.paper) is some(other)
             and (ends_before(one, other) or ends_before(other, one))
@@ -219,7 +228,7 @@ pub proof fn sound_timetables_suit_the_files(files: Files, session: Session, per
   claim if files.together is some(text) {
     csv.decode<TogetherRow>(text, ',', trimmed) returns rows and every first in rows {
       every second in rows {
-        if first.group == second.group {
+        if appearance(first.group) == appearance(second.group) {
           period_named(session, period_of, first.paper) is some(one)
             and period_named(session, period_of, second.paper) == one
         }
@@ -288,7 +297,7 @@ spec fn has_periods(periods: [Period], rows: [PeriodRow]) -> Bool {
 // No hall is there twice, since its desks would then count twice.
 spec fn has_halls(halls: [Hall], rows: [HallRow]) -> Bool {
   halls == rows.map(row => Hall { name: row.hall, desks: row.desks })
-    and halls.all_distinct(hall => hall.name)
+    and halls.all_distinct(hall => appearance(hall.name))
 }
 
 // Each period ends after it starts, and before any later one does. So exams in different periods

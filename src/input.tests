@@ -1,3 +1,5 @@
+import unicode
+
 fn valid_files() -> Files {
   Files {
     enrollments: "student,paper\nAnn,Latin\nBo,Art\nAnn,Art\nCy,Greek\n",
@@ -99,16 +101,37 @@ fn papers_by_owner(rows: [(Awkward, Awkward)]) -> List<List<Text>> {
   )
 }
 
+// Leaves out each row that has "Art" or "art" in a column that already has the other.
+fn in_one_case(rows: [(Awkward, Awkward)]) -> List<(Awkward, Awkward)> {
+  var kept = List<(Awkward, Awkward)>()
+  for row in rows {
+    if not kept.any(other => differ_in_case(other.0, row.0) or differ_in_case(other.1, row.1)) {
+      kept.push(row)
+    }
+  }
+
+  kept
+}
+
+fn differ_in_case(one: Awkward, other: Awkward) -> Bool {
+  one != other and one.text.equals_no_case_ascii(other.text)
+}
+
 fn Session.names_of(self, papers: [Size]) -> List<Text> {
   papers.map(paper => @papers[paper]).sorted()
 }
 
 // The proofs start from the CSV library's rows, and say nothing of files that are refused.
 test "valid files are accepted, with every enrollment and group, however they're written" (
-  enrolled: List<(Awkward, Awkward)>,
+  drawn: List<(Awkward, Awkward)>,
   grouped: List<(Awkward, Awkward)>,
   dialect: Dialect,
 ) {
+  enrolled = in_one_case(drawn)
+  if enrolled != drawn {
+    expect complaint(:enrollments, dialect.write("student", drawn)).contains("look like one name")
+  }
+
   files = Files {
     ..valid_files(),
     enrollments: dialect.write("student", enrolled),
@@ -120,7 +143,7 @@ test "valid files are accepted, with every enrollment and group, however they're
     return
   }
 
-  known = grouped.filter(row => enrolled.any(other => other.1 == row.1))
+  known = in_one_case(grouped.filter(row => enrolled.any(other => other.1 == row.1)))
   if known != grouped {
     expect read_session(files) fails BadInput { source: :together, .. }
   }

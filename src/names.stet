@@ -1,0 +1,71 @@
+// The names of students, papers, groups and halls. Rows are matched by name, so one that's spelled
+// in two ways could hide a clash, part a group or count a hall's desks twice.
+import unicode
+
+// Only plain spaces and tabs are dropped from around a cell.
+pub type Name = Text
+  where not it.is_empty(), "can't be blank",
+    it == unicode.trim(it), "can't start or end with a special space, such as a no-break space"
+
+// Returns the same text for names that differ only in case, in spacing, in invisible characters, or
+// in how a letter was typed.
+pub fn appearance(name: Str) -> Text {
+  var visible = ""
+  for char in name.chars {
+    if not is_invisible(char) { visible.push_char(char) }
+  }
+
+  unicode.words(unicode.name_key(unicode.nfkc(visible))).join(" ")
+}
+
+fn is_invisible(char: Char) -> Bool {
+  not char.is_space() and (unicode.is_default_ignorable(char) or char.is_unsafe_to_print())
+}
+
+pub spec fn has_no_look_alikes(names: [Text]) -> Bool {
+  every first in names {
+    every second in names {
+      if appearance(first) == appearance(second) { first == second }
+    }
+  }
+}
+
+pub data LookAlikes { first: Text, second: Text }
+
+pub fn find_look_alikes(names: [Text]) -> LookAlikes? {
+  claim (result is none) == has_no_look_alikes(names)
+
+  var spellings = Map<Text, Text>()
+  for at, name in names {
+    invariant every done in names[..at] { spellings.get(appearance(done)) == done }
+    invariant every key, spelling in spellings {
+      any done in names[..at] { done == spelling and appearance(done) == key }
+    }
+
+    first = spellings.get_or_insert(appearance(name), name)
+    if first != name { return LookAlikes { first, second: name } }
+  }
+
+  none
+}
+
+pub LookAlikes is Shown {
+  fn text(self) -> Text {
+    both = "'{spell_out(@first, @second)}' and '{spell_out(@second, @first)}'"
+    "{both} look like one name; spell them the same, or make them differ more"
+  }
+}
+
+// Writes the code of each character that a reader might not see to be different from `other`.
+fn spell_out(name: Str, other: Str) -> Text {
+  var shown = ""
+  for char in name.chars {
+    if char is ' '..='~' or (unicode.is_letter(char) and other.contains("{char}")) {
+      shown.push_char(char)
+    } else {
+      shown.add("<U+{Int(char).hex(4).upper_ascii()}>")
+    }
+  }
+
+  shown
+}
