@@ -184,6 +184,18 @@ test "rows between two stray quotes or ditto marks are refused, in any column" {
   expect complaint(:together, "group,paper,\"note\nold,Latin,\"\nold,Greek,\n") == stray_quotes(1)
 }
 
+test "rows between two stray quotes are refused, even if some lines there aren't whole rows" {
+  known = "student,paper,note\nBo,Latin,\nCy,Greek,\n"
+  rows = each(
+    "Ann,Art,\"extra time, scribe\nAnn,Latin,\nDi,Art,ruler 12\"\n",
+    "Ann,Art,\"\n \nAnn,Latin,\"\n",
+    "Ann,Art,\"\nAnn,Latin,\nCy,Art\nDi,Latin,\"\n",
+    "\"Lee, Ann,Art,\nBo,Art,\nLee, Di\",Latin,\n",
+  )
+
+  expect complaint(:enrollments, known + rows) == stray_quotes(4)
+}
+
 test "a note may have line breaks and commas" {
   enrollments = "student,paper,note\nAnn,Art,\"Extra time,\nand a scribe\"\nAnn,Latin,\"a, b, c\"\nBo,Art,\"\n\""
   session = read_session(Files { ..valid_files(), enrollments, together: none })
