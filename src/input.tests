@@ -196,6 +196,30 @@ test "rows between two stray quotes are refused, even if some lines there aren't
   expect complaint(:enrollments, known + rows) == stray_quotes(4)
 }
 
+table Line | text: Str {
+  whole    | "Bo,,Greek,"
+  short    | "Bo,,Greek"
+  long     | "Bo,,Greek,scribe, reader"
+  empty    | ""
+  spaces   | "  "
+  commas   | ",,,"
+  heading  | "Year 11"
+}
+
+test "two rows are never joined by stray quotes, wherever those are and whatever is between" (
+  between: List<Line>,
+  has_crlf: Bool,
+  has_comma: (Bool, Bool),
+) {
+  var opening: List<Text> = ["Ann", "11", "Art", ""], closing: List<Text> = ["Ann", "", "Latin", ""]
+  opening[each(0..4)].insert(0, if has_comma.0 { "\"so, " } else { "\"" })
+  closing[each(0..4)].add(if has_comma.1 { ", so\"" } else { "\"" })
+  lines = ["student,year,paper,note\nCy,,Greek,\nDi,,Latin,", opening.join(",")]
+    + between.map(line => Text(line.text))
+    + [closing.join(",")]
+  expect complaint(:enrollments, lines.join(if has_crlf { "\r\n" } else { "\n" })) != "nothing"
+}
+
 test "a note may have line breaks and commas" {
   enrollments = "student,paper,note\nAnn,Art,\"Extra time,\nand a scribe\"\nAnn,Latin,\"a, b, c\"\nBo,Art,\"\n\""
   session = read_session(Files { ..valid_files(), enrollments, together: none })
