@@ -99,13 +99,13 @@ fn find_swallowed_rows(text: Str) -> Size? {
   none
 }
 
-// Returns true if the cell's row would be several whole rows without the cell's quotes.
+// Returns true if, without the cell's quotes, more than one of its lines would have enough cells to
+// be a row.
 fn looks_like_rows(cell: Str, column: Size, columns: Size) -> Bool {
   if not cell.has('\n') { return false }
 
   unquoted = ",".repeat(column) + cell + ",".repeat(columns - column - 1)
-  lines = unquoted.lines().filter(line => not line.is_empty())
-  lines.size > 1 and lines.all(line => line.count(",") == columns - 1)
+  unquoted.lines().count(line => line.count(",") >= columns - 1) > 1
 }
 
 fn group_by_student(enrollments: [EnrollmentRow], papers: Set<Text>) -> List<Student> {
