@@ -232,6 +232,13 @@ test "a space that isn't dropped can't split one student into two" {
     == "student: can't start or end with a special space, such as a no-break space, on line 3"
 }
 
+test "a ditto mark that a spreadsheet has quoted isn't taken for a name" {
+  expect complaint(:enrollments, "student,paper\nAnn,Greek\n\"\"\"\",Latin\n")
+    == "student: needs a letter or a number, on line 3"
+  expect complaint(:together, "group,paper\nclassics,Greek\n\"\"\"\",Latin\n")
+    == "group: needs a letter or a number, on line 3"
+}
+
 fn two_spellings(both: Str) -> Text {
   "{both} look like one name; spell them the same, or make them differ more"
 }
