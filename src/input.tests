@@ -329,6 +329,19 @@ test "no column takes two spellings of a name for two names, and either will do 
   expect column.accepts(respelled, "{name}8")
 }
 
+// What people put in a cell for "as above" or "unknown", and what only looks like an empty one.
+const placeholders = "\"'”“’\u{2033}\u{3003}„»-–—.,?*_^↑=/\u{200b}\u{feff}\u{3164}\u{0}"
+
+test "no column takes mere marks for a name, though a name may have them" (
+  column: NameColumn,
+  picks: List<u8>,
+) {
+  marks = placeholders.char_list()
+  cell = picks.map(pick => "{marks[Int(pick) % marks.size]}").join("").replace("\"", "\"\"")
+  expect not column.accepts("Zoë", "\"{cell}\"")
+  expect column.accepts("Zoë", "\"{cell}{each("C", "7", "李", "Ⅱ", "①")}\"")
+}
+
 test "mistakes in enrollments and groups are refused" {
   expect complaint(:enrollments, "student,paper\n") == "it has no enrollments"
   expect complaint(:enrollments, "student,paper\nAnn, \n") == "paper: can't be blank, on line 2"
