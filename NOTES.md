@@ -23,7 +23,7 @@
 - Two names in one column are refused if they differ only in case, in the kind or number of spaces between words, in invisible characters, or in how a letter was typed (an accent as one character or two, a full-width digit).
 - A repeated enrollment counts once, extra columns are ignored, and periods may be listed in any order.
 - Groups that have a paper in common all run together. If a student takes two papers that must run together, there's no timetable, and the message names the student.
-- These are refused: a file of enrollments with none in it, a blank name, a group's paper that nobody takes, a hall that's listed twice, periods that overlap, and a period that doesn't end later on the day that it starts.
+- These are refused: a file of enrollments with none in it, a name that's blank or only marks (a ditto mark, a dash), a group's paper that nobody takes, a hall that's listed twice, periods that overlap, and a period that doesn't end later on the day that it starts.
 - A name that starts or ends with any other kind of space, such as a no-break space, is refused.
 - A quoted cell may have line breaks, but it's refused if, without the quotes, more than one of its lines would have enough cells to be a row. That's how two stray quotes or ditto marks lose rows.
 - An option that's given twice is refused, so all the groups go in one `--together` file.

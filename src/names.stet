@@ -5,7 +5,15 @@ import unicode
 // Only plain spaces and tabs are dropped from around a cell.
 pub type Name = Text
   where not it.is_empty(), "can't be blank",
-    it == unicode.trim(it), "can't start or end with a special space, such as a no-break space"
+    it == unicode.trim(it), "can't start or end with a special space, such as a no-break space",
+    has_letter_or_number(it), "needs a letter or a number"
+
+// Without one, a cell is a ditto mark or a placeholder, and stands for some other name.
+fn has_letter_or_number(name: Str) -> Bool {
+  name.chars.any(
+    char => not (char.is_space() or is_invisible(char) or unicode.is_punctuation_or_symbol(char))
+  )
+}
 
 // Returns the same text for names that differ only in case, in spacing, in invisible characters, or
 // in how a letter was typed.
