@@ -1,5 +1,7 @@
 // Improves one draft in the old way and in the new, checks and recounts both timetables, and
 // chooses which to publish.
+import glue
+import tasks
 import ./hardship { Burden, Hardship, recount, total_count, total_hardship }
 import ./old_timetabler { OldTimetabler, Request, describes }
 import ./search { spread_out }
@@ -91,14 +93,11 @@ pub fn make_plan(session: Session, tries: Size) -> Plan {
   if find_obstacle(session) is some(reason) { fail PlanError.impossible(reason) }
 
   request = Request(session)
-  drafted = OldTimetabler.draft(request) catch e { fail PlanError.python_failed(e.message) }
+  drafted = ask_python(() => OldTimetabler.draft(request))
   proposed = drafted else fail PlanError.no_draft
   draft = check_and_score(session, proposed) catch breach { fail PlanError.bad_draft(breach) }
 
-  improved = OldTimetabler.improve(request, draft.period_of) catch e {
-    fail PlanError.python_failed(e.message)
-  }
-
+  improved = ask_python(() => OldTimetabler.improve(request, draft.period_of))
   single_moves = check_and_score(session, improved) catch breach {
     fail PlanError.bad_old_timetable(breach)
   }
@@ -108,6 +107,16 @@ pub fn make_plan(session: Session, tries: Size) -> Plan {
   }
 
   Plan { draft, single_moves, chain_swaps }
+}
+
+// The call is isolated because it panics if the Python's process dies.
+fn ask_python<R: Copy + Owned>(call: concurrent fn() -> R fails glue.LibraryError) -> R {
+  tasks.isolated(call) catch e {
+    match e {
+      glue.LibraryError(raised) => fail PlanError.python_failed(raised.message)
+      tasks.StopReport(_) => fail PlanError.python_failed("it stopped without an answer")
+    }
+  }
 }
 
 fn check_and_score(session: Session, period_of: [Size]) -> Scored {
