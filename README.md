@@ -54,6 +54,7 @@ Neither the Python nor the chain search is proved, so **their timetables are che
 
 **Proved, of the page.** This stops at the text of each cell, before the columns are lined up.
 - Every paper is listed, with its period in the published timetable and its number of candidates, and no row says otherwise.
+- Each hall total is what the published timetable's seating puts in that hall in that period, and no more than the hall's desks. Each period's row ends with their sum.
 - Each count and total in the hardship table is true of the timetable that its column names.
 - The last line names the timetable that was published, and the points that it says were saved are the difference between the two scores.
 
@@ -61,7 +62,7 @@ Neither the Python nor the chain search is proved, so **their timetables are che
 - Turning a file's text into rows, accepting valid files, and refusing stray quotes. Generated files with awkward names are compared with a plain model.
 - Which spellings look alike. NOTES.md has the rule.
 - Handing the request on to the old module, in src/old_timetabler.py. On 300 small, tight sessions, a script compares the page with that module's own answer. The old timetable wins some of those, the new one wins others, and the rest are ties.
-- Copying the seating into the page's Halls column and its hall totals, how labels, dates and times are written, the "Points each" column, and lining up the columns. Scripts audit the printed page for those sessions, a school and a university, with a recount of their own.
+- Copying the seating into the page's Halls column, the Desks row, how labels, dates and times are written, the "Points each" column, and lining up the columns. Scripts audit the printed page for those sessions, a school and a university, with a recount of their own.
 - That the Python finds a draft. It's a heuristic, and on a very tight session it may give up though a timetable exists.
 - That chain swaps keep the rules and lower the score, and that the search makes use of its tries. They needn't find the best timetable there is.
 - The reasons given for an impossible session, the exit codes, and which hall a paper gets.

@@ -2,7 +2,7 @@
 import unicode { Align }
 import ./hardship { Burden, total_count, total_hardship }
 import ./plan { Plan, is_all_checked }
-import ./seating { Seating, Seats, has_papers_of, seat_period }
+import ./seating { Seating, Seats, has_papers_of, has_true_totals, seat_period }
 import ./session { Hall, Session, candidates }
 
 type Rows = List<List<Text>>
@@ -17,6 +17,13 @@ pub fn render(session: Session, plan: Plan) -> Text {
     shows_timetable(page.timetable, session, plan.published().period_of)
   }
 
+  claim before lay_out(page) {
+    any hall_rows(_, seated) returned _ {
+      seats_everyone(seated, session, plan.published().period_of)
+        and shows_hall_totals(page.hall_totals, session, seated)
+    }
+  }
+
   claim before lay_out(page) { shows_hardship(page.hardship, session, plan) }
   claim before lay_out(page) { is_true_verdict(page.verdict, session, plan) }
 
@@ -25,6 +32,7 @@ pub fn render(session: Session, plan: Plan) -> Text {
     invariant seatings.size == period
     invariant every at, seating in seatings {
       has_papers_of(seating, session, plan.published().period_of, at)
+        and has_true_totals(seating, session.halls)
     }
 
     seatings.push(seat_period(session, plan.published().period_of, period))
@@ -100,6 +108,8 @@ fn halls_used(halls: [Hall], seats: Seats) -> Text {
 }
 
 fn hall_rows(session: Session, seatings: [Seating]) -> Rows {
+  claim shows_hall_totals(result, session, seatings)
+
   var rows: Rows = [row("Period", session.halls.map(hall => hall.name) + ["All halls"])]
   for period, seating in seatings {
     totals = seating.hall_totals
@@ -163,6 +173,31 @@ spec fn is_row_for(cells: [Text], session: Session, paper: Int, period: Int, cou
     and when == "{times}"
     and session.papers.get(paper) == name
     and how_many == signed_decimal(count)
+}
+
+// Each period's seating has that period's candidates, and overfills no hall.
+spec fn seats_everyone(seatings: [Seating], session: Session, period_of: [Size]) -> Bool {
+  seatings.size == session.periods.size and every period, seating in seatings {
+    has_papers_of(seating, session, period_of, period) and has_true_totals(seating, session.halls)
+  }
+}
+
+// Each total is in its period's row, under its hall's name.
+spec fn shows_hall_totals(rows: Rows, session: Session, seatings: [Seating]) -> Bool {
+  opaque
+  rows.size == seatings.size + 2
+    and (every at, hall in session.halls { has_cell(rows, 0, 1 + at, hall.name) })
+    and every period, seating in seatings {
+      is_totals_row(rows[1 + period], session, period, seating.hall_totals)
+    }
+}
+
+spec fn is_totals_row(cells: [Text], session: Session, period: Int, totals: [Size]) -> Bool {
+  cells.size == totals.size + 2
+    and session.periods.get(period) is some(times)
+    and cells[0] == "{times}"
+    and (every hall, total in totals { cells[1 + hall] == signed_decimal(total) })
+    and cells[1 + totals.size] == signed_decimal(totals.sum())
 }
 
 // Each column has the counts and the score of the timetable that its heading names.

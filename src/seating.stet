@@ -64,7 +64,7 @@ pub spec fn has_papers_of(
 }
 
 // Each hall's total is what the papers put in it, and no more than its desks.
-spec fn has_true_totals(seating: Seating, halls: [Hall]) -> Bool {
+pub spec fn has_true_totals(seating: Seating, halls: [Hall]) -> Bool {
   seating.hall_totals.size == halls.size
     and (every seats in seating.papers { seats.in_hall.size == halls.size })
     and every hall in 0..halls.size {
