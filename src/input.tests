@@ -38,6 +38,12 @@ test "papers are put in order of name, and periods in order of time" {
   expect session.halls == [Hall { name: "Main", desks: 80 }, Hall { name: "Gym", desks: 0 }]
 }
 
+test "a period's seconds are shown if it has any" {
+  periods = "date,start,end\n2027-05-10,09:00:00,09:00:30\n2027-05-10,09:00:30,09:01:00.5\n"
+  expect read_session(Files { ..valid_files(), periods }).periods.map(period => "{period}")
+    == ["2027-05-10 09:00-09:00:30", "2027-05-10 09:00:30-09:01:00.500"]
+}
+
 test "a spreadsheet's export is read, and a repeated enrollment counts once" {
   enrollments = "\u{feff}paper,year,student\r\nArt,11,\"Lee, Ann\"\r\n Art ,11,\"Lee, Ann \"\r\n"
   session = read_session(Files { ..valid_files(), enrollments, together: none })

@@ -62,6 +62,8 @@ fn read_files(options: Options) -> Files {
     result.together is some(text) and was_read(file, text)
   }
 
+  claim if succeeds and options.together is none { result.together is none }
+
   Files {
     enrollments: io.read_text(options.enrollments.path()),
     periods: io.read_text(options.periods.path()),
@@ -96,6 +98,8 @@ fn explain(problem: PlanError) -> Failure {
 }
 
 fn run(options: Options) {
+  claim if succeeds { io.write_stdout returned _ }
+
   files = read_files(options) catch e { fail Failure { exit: :bad_input, message: e.unquoted() } }
   session = read_session(files) catch e {
     fail Failure { exit: :bad_input, message: "{file_name(options, e.source)}: {e.message}" }
