@@ -4,6 +4,13 @@
 - **What is hardship?** The spec names a score and doesn't define it. We chose, for each student: 100 points for each exam after the second on one day, 10 for two exams back to back, 5 for any other two on one day, and 1 for two on consecutive calendar days. Are those the school's weights?
 - **Is "better" the total alone?** We took it so. A lower total can leave one student worse off, and can even add a third exam to someone's day if that saves others more than it costs.
 - **What are hall totals?** We took them as the desks used in each hall in each period. Every hall is open in every period, papers may share a hall, and a paper may be split between halls.
+- **Can two candidate numbers differ only in case?** We took `ab12` and `AB12` for a slip, and refuse the file. If they can be two people, that has to be relaxed.
+- **Should files that are only suspicious be refused?** Each of these may be meant, so it's read as written. If it's a slip, the timetable can be wrong without a word.
+  - `007` and `7` are two students, though a spreadsheet may have dropped the zeros. So are two names that differ by a typo, and so is the word `ditto`.
+  - A group with one paper is accepted, though its name may be a misspelling of another group's.
+  - A second paper on a row, under a blank or different heading, is ignored as an extra column.
+  - A `Total` row among the halls is a hall, and a repeated header among the enrollments is an enrollment.
+- **Should the chain swaps also start from the old timetable?** They start only from the draft, as the spec says. So they occasionally lose, and the old timetable is published without being tried for a helpful swap.
 
 ## Rules that must always hold
 1. No student has two exams at once.

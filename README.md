@@ -34,7 +34,7 @@ The inputs are CSV files in UTF-8, with a header row.
 
 `--tries N` sets how many random swaps are considered, 500,000 by default. In our trials a school of 1,500 students took 3 seconds. A university of 30,000 students and 1,500 papers took 10 seconds, or over a minute when it was squeezed into six days.
 
-It exits with 1 if it found no timetable, with 2 for a mistake in the arguments or files, and with 3 if the Python went wrong or the output couldn't be written.
+It exits with 1 if it found no timetable, with 2 for a mistake in the arguments or files, and with 3 if the Python went wrong or the output couldn't be written. A large session that has no timetable can take two minutes to give up.
 
 ## How sure it is
 
