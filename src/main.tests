@@ -76,6 +76,21 @@ test "--tries sets how long the search goes on" with scenarios {
   })
 }
 
+// Art can't move to Drama's period, or Drama to Art's, since there wouldn't be enough desks.
+test "with few spare desks, papers that share no student still change places" with scenarios {
+  with_tool(() => {
+    scenarios.write_file(
+      "few",
+      "student,paper\nAnn,Art\nAnn,Biology\nAnn,Chemistry\nBo,Biology\nCy,Drama\nDev,Drama",
+    )
+    scenarios.write_file("pair", "hall,desks\nMain,2")
+    scenarios.write_file("gap", periods.replace("2027-05-11", "2027-05-12"))
+    page = run_command("few gap pair{each("", " --tries 0")}").stdout.lines()
+    expect page[page.size - 3].words().list() == ["Total", "score", "125", "125", "5"]
+    expect page.last() == "Published: the timetable from chain swaps, which saves 120 points."
+  })
+}
+
 test "a missing or mistaken file is named, and the exit code is 2" with scenarios {
   with_tool(() => {
     expect run_command("enrollments periods rooms") == refusal(2, "rooms: no such file or folder")
