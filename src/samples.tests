@@ -35,6 +35,17 @@ pub fn session_of(
   }
 }
 
+// Returns the timetable after all the papers of two periods have changed places.
+pub fn exchanged(period_of: [Size], first: Size, second: Size) -> List<Size> {
+  period_of.map(period => if period == first {
+    second
+  } else if period == second {
+    first
+  } else {
+    period
+  })
+}
+
 // Returns a small, crowded session, and a sound timetable for it. The timetable is chosen first,
 // and the students, groups and desks are made to suit it.
 pub fn random_session(seed: u32) -> (Session, List<Size>) {

@@ -1,5 +1,5 @@
 import ./hardship { recount }
-import ./samples { random_session, session_of }
+import ./samples { exchanged, random_session, session_of }
 import ./timetable { find_breach }
 
 test "the result is sound, no harder than the draft, and no swap improves it" (
@@ -15,6 +15,20 @@ test "the result is sound, no harder than the draft, and no swap improves it" (
   for sitting in 0..board.sitting_count() {
     for target in 0..board.period_count() {
       if board.propose(sitting, target) is some(swap) { expect swap.change >= 0 }
+    }
+  }
+}
+
+test "no exchange of two whole periods lowers the result's score, by a full recount" (
+  seed: u32,
+  tries: u8,
+) {
+  (session, draft) = random_session(seed)
+  spread = spread_out(session, draft, each(0, Size(tries)))
+  score = recount(session, spread).score()
+  for second in 0..session.periods.size {
+    for first in 0..second {
+      expect recount(session, exchanged(spread, first, second)).score() >= score
     }
   }
 }

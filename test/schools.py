@@ -64,6 +64,15 @@ class Session:
             thirds += sum(max(exams - 2, 0) for exams in Counter(self.periods[at][0] for at in periods).values())
         return [thirds, back_to_back, same_day, next_day]
 
+    def audit_exchanges(self, period_of):
+        """Checks that exchanging all the papers of two periods never lowers the score."""
+        points = score(self.burdens(period_of))
+        for first, second in itertools.combinations(range(len(self.periods)), 2):
+            moved = {first: second, second: first}
+            exchanged = {paper: moved.get(period, period) for paper, period in period_of.items()}
+            lower = score(self.burdens(exchanged))
+            assert lower >= points, f"exchanging periods {first} and {second} takes {points} points to {lower}"
+
     def audit(self, output):
         """Checks every rule, and returns the printed timetable, and each stage's printed count of each burden."""
         *tables, verdict = output.split("\n\n")
@@ -126,6 +135,11 @@ def numbered(halls):
     return {f"Hall {number}": desks for number, desks in enumerate(halls, 1)}
 
 
+def weekday_periods(weekdays):
+    dates = [MONDAY + datetime.timedelta(days=day // 5 * 7 + day % 5) for day in range(weekdays)]
+    return [(date, start, end) for date in dates for start, end in TIMES]
+
+
 def by_course(seed, courses, papers_per_course, students, papers_each, weekdays, halls):
     """Each student belongs to a course, and takes its two core papers and some of its options."""
     chance = random.Random(seed)
@@ -143,13 +157,17 @@ def by_course(seed, courses, papers_per_course, students, papers_each, weekdays,
             taken[-1] = taken[-1] if elsewhere in taken else elsewhere
         enrollments[f"S{student}"] = taken
 
-    dates = [MONDAY + datetime.timedelta(days=day // 5 * 7 + day % 5) for day in range(weekdays)]
-    periods = [(date, start, end) for date in dates for start, end in TIMES]
-    return Session(enrollments, together, periods, numbered(halls))
+    return Session(enrollments, together, weekday_periods(weekdays), numbered(halls))
 
 
 def school(seed=1):
     return by_course(seed, courses=5, papers_per_course=20, students=1500, papers_each=9, weekdays=10, halls=[400, 200, 90, 60])
+
+
+def full_school():
+    """Three years of 180 students each take seven papers, and every period uses 90% of the desks."""
+    enrollments = {f"S{student}": [f"Y{student % 3}-{at}" for at in range(7)] for student in range(540)}
+    return Session(enrollments, [], weekday_periods(7), numbered([120, 80]))
 
 
 def university(seed=1):

@@ -69,6 +69,7 @@ def winner(session, *options):
     old_score, new_score = schools.score(session.burdens(old)), schools.score(stages[2])
     assert schools.score(session.burdens(published)) <= old_score, "it's never harder than the old timetable"
     if new_score < old_score:
+        session.audit_exchanges(published)
         return "new"
     assert published == old, "the old timetable is printed as it is"
     return "old" if old_score < new_score else "tie"
