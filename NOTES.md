@@ -18,6 +18,7 @@ None.
    - Two names in one column are all digits and differ only in leading zeros, as `007` and `7` do. Either alone is fine, and is printed as written.
    - An enrollment's student and paper look like "student" and "paper", in either order.
    - A cell that isn't blank is under a heading that is, in any file.
+10. At any `--tries`, neither a single chain swap nor an exchange of all the papers of two periods would lower the score of the chain swaps' timetable.
 
 ## Other rules
 - Hardship is, for each student: 100 points for each exam after the second on one day, 10 for two exams back to back, 5 for any other two on one day, and 1 for two on consecutive calendar days.

@@ -2,7 +2,7 @@
 
 `spread-exams` prints an exam timetable that spaces out each student's papers.
 
-The school's old Python module, legacy/timetabler.py, drafts a clash-free timetable and then moves one exam at a time. This command starts from the same draft, but swaps whole chains of conflicting papers between two periods. It recounts hardship student by student for both timetables, and publishes the better one with hall totals.
+The school's old Python module, legacy/timetabler.py, drafts a clash-free timetable and then moves one exam at a time. This command starts from the same draft, but swaps whole chains of conflicting papers between two periods. It also exchanges all the papers of two periods, which works even when there are too few spare desks to swap a chain. It recounts hardship student by student for both timetables, and publishes the better one with hall totals.
 
 ## Running it
 
@@ -65,4 +65,5 @@ Neither the Python nor the chain search is proved, so **their timetables are che
 - Copying the seating into the page's Halls column, the Desks row, how labels, dates and times are written, the "Points each" column, and lining up the columns. Scripts audit the printed page for those sessions, a school and a university, with a recount of their own.
 - That the Python finds a draft. It's a heuristic, and on a very tight session it may give up though a timetable exists.
 - That chain swaps keep the rules and lower the score, and that the search makes use of its tries. They needn't find the best timetable there is.
+- That no single chain swap, and no exchange of two whole periods, would improve the chain swaps' timetable. Both are compared with a plain model and a full recount on generated sessions, and a script tries every exchange for a school that fills 90% of its desks.
 - The reasons given for an impossible session, the exit codes, and which hall a paper gets.

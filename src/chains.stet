@@ -3,6 +3,9 @@
 // A sitting can't move to a period that holds a rival, which is a sitting that shares a student
 // with it. But it can if its rivals there move the other way, and their rivals in turn, and so on.
 // Swapping that whole chain never causes a clash.
+//
+// When desks are short, there may be no room to swap any one chain. Two periods can still exchange
+// all of their sittings, which swaps every chain between them at once.
 import ./hardship { Burden, pair_burden }
 import ./session { Period, Session }
 import ./sittings { Sittings }
@@ -11,7 +14,7 @@ data Rival { sitting: Size, shared_students: Size }
 
 // A swap that's been worked out, and is good until its Board next changes. `change` is what it
 // would add to the hardship score.
-pub type Swap { chain: List<Size>, periods: (Size, Size), pub readonly change: Int }
+pub type Swap { members: List<Size>, periods: (Size, Size), pub readonly change: Int }
 
 // A timetable being worked on, with the counts that let a swap be priced without a full recount.
 pub type Board {
@@ -116,14 +119,32 @@ pub fn Board.propose(edit self, sitting: Size, target: Size) -> Swap? {
 
   if arriving > @free_desks[target] or -arriving > @free_desks[origin] { return none }
 
-  change = chain.sum(member => @price_move(member, opposite(periods, @period_of[member])))
-  Swap { chain, periods, change }
+  @price_swap(chain, periods)
+}
+
+// Works out the swap of everything in two different periods. It always fits, since every period has
+// the same desks.
+pub fn Board.propose_exchange(self, first: Size, second: Size) -> Swap {
+  require first != second
+
+  var members = List<Size>()
+  for sitting, period in @period_of {
+    if period == first or period == second { members.push(sitting) }
+  }
+
+  @price_swap(members, (first, second))
+}
+
+// `members` has to be made up of whole chains.
+fn Board.price_swap(self, take members: List<Size>, periods: (Size, Size)) -> Swap {
+  change = members.sum(member => @price_move(member, opposite(periods, @period_of[member])))
+  Swap { members, periods, change }
 }
 
 pub fn Board.apply(edit self, swap: Swap) {
-  // All are lifted first, since a student may be in both halves of the chain.
-  for member in swap.chain { @lift(member) }
-  for member in swap.chain { @place(member, opposite(swap.periods, @period_of[member])) }
+  // All are lifted first, since a student may be in both halves of a chain.
+  for member in swap.members { @lift(member) }
+  for member in swap.members { @place(member, opposite(swap.periods, @period_of[member])) }
 }
 
 fn opposite(periods: (Size, Size), period: Size) -> Size {

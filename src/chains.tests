@@ -1,5 +1,5 @@
 import ./hardship { recount }
-import ./samples { random_session, session_of }
+import ./samples { exchanged, random_session, session_of }
 import ./timetable { find_breach }
 
 test "a chain takes in its rivals' rivals, and leaves other papers alone" {
@@ -53,6 +53,23 @@ test "each swap matches the model, keeps the rules, and is priced as a recount w
       } else {
         expect before[paper] == target or find_breach(session, expected) == :too_few_desks
       }
+    }
+  }
+}
+
+test "each exchange matches the model, keeps the rules, and is priced as a recount would" (
+  seed: u32,
+) {
+  (session, start) = random_session(seed)
+  var board = Board(session, start)
+  for second in 0..session.periods.size {
+    for first in 0..second {
+      before = board.timetable()
+      expected = exchanged(before, first, second)
+      swap = board.propose_exchange(first, second)
+      board.apply(swap)
+      expect board.timetable() == expected and find_breach(session, expected) is none
+      expect swap.change == recount(session, expected).score() - recount(session, before).score()
     }
   }
 }

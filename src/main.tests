@@ -45,31 +45,22 @@ test "the timetable is published with hall totals and hardship" with scenarios {
   })
 }
 
-// Swaps that help at once get stuck at 12 points here, single moves reach 11, and random swaps 3.
+// Swaps that help at once get stuck at 22 points here, single moves reach 21, and random swaps 17.
 test "--tries sets how long the search goes on" with scenarios {
   with_tool(() => {
-    scenarios.write_file("snag", "student,paper\n1,A\n1,B\n1,E\n2,C\n2,D\n3,C\n3,D\n4,B\n4,D")
-    scenarios.write_file("gym", "hall,desks\nGym,3")
-    scenarios.write_file(
-      "week",
-      """
-        date,start,end
-        2027-05-10,09:00,10:30
-        2027-05-11,09:00,10:30
-        2027-05-11,11:00,12:30
-        2027-05-14,09:00,10:30
-        """,
-    )
+    snag = "student,paper\n1,A\n2,F\n2,B\n2,E\n3,D\n3,A\n3,B\n4,C\n4,A\n5,E\n5,D\n6,D\n6,G"
+    scenarios.write_file("snag", snag)
+    scenarios.write_file("gym", "hall,desks\nGym,5")
 
     stuck = "Published: the old timetable, from single moves. Chain swaps did no better."
-    freed = "Published: the timetable from chain swaps, which saves 8 points."
+    freed = "Published: the timetable from chain swaps, which saves 4 points."
     for (option, verdict) in [
       (" --tries 0", stuck),
       (" --tries 1", stuck),
       (" --tries 1000", freed),
       ("", freed),
     ] {
-      expect run_command("snag week gym{option}").stdout.lines().last() == verdict
+      expect run_command("snag periods gym{option}").stdout.lines().last() == verdict
     }
 
     expect run_command("--help").stdout.contains("(500000 by default)")

@@ -23,13 +23,15 @@ test "a tie goes to the old timetable" {
   expect plan.chain_swaps.period_of == [0] and plan.published().period_of == [1]
 }
 
-// Every desk is taken, so no chain can move, though papers that don't conflict could change places.
+// Every desk is taken, so no paper can move alone. Three students have each pair of three periods,
+// so however those are exchanged, one of them has two exams on a day.
 test "the old timetable is published when it's the better one" {
-  OldTimetabler.draft.answer_next(some([0, 1, 2]))
-  OldTimetabler.improve.answer_next([0, 2, 1])
-  plan = make_plan(session_of([[0, 1], [2]], days: [0, 0, 2], halls: [1]), tries)
+  OldTimetabler.draft.answer_next(some([0, 1, 1, 2, 2, 0, 3, 3]))
+  OldTimetabler.improve.answer_next([0, 2, 0, 2, 1, 3, 1, 3])
+  session = session_of([[0, 1], [2, 3], [4, 5], [6], [7]], days: [0, 0, 2, 2], halls: [2])
+  plan = make_plan(session, tries)
   expect plan.chain_swaps.hardship.score() == 10
-  expect plan.published() == Scored { period_of: [0, 2, 1], hardship: Hardship {} }
+  expect plan.published() == Scored { period_of: [0, 2, 0, 2, 1, 3, 1, 3], hardship: Hardship {} }
 }
 
 test "a plainly impossible session is explained before Python is asked" {

@@ -3,8 +3,9 @@ import random
 import ./chains { Board }
 import ./session { Session }
 
-// Returns a timetable that's no harder than the draft, and that no single swap can improve. The
-// draft has to be sound. `tries` is how many random swaps to consider on the way.
+// Returns a timetable that's no harder than the draft, and that can't be improved by swapping one
+// chain or by exchanging two whole periods. The draft has to be sound. `tries` is how many random
+// swaps to consider on the way.
 pub fn spread_out(session: Session, draft: [Size], tries: Size) -> List<Size> {
   claim anneal(tries: tries) called
 
@@ -15,7 +16,7 @@ pub fn spread_out(session: Session, draft: [Size], tries: Size) -> List<Size> {
   best.timetable()
 }
 
-// Makes every swap that helps, until none does. Each one lowers the score, so this ends.
+// Makes every swap and exchange that helps, until none does. Each lowers the score, so this ends.
 fn descend(edit board: Board) {
   var has_improved = true
   while has_improved {
@@ -24,6 +25,16 @@ fn descend(edit board: Board) {
       for target in 0..board.period_count() {
         if board.propose(sitting, target) is some(swap) and swap.change < 0 {
           board.apply(swap)
+          has_improved = true
+        }
+      }
+    }
+
+    for second in 0..board.period_count() {
+      for first in 0..second {
+        exchange = board.propose_exchange(first, second)
+        if exchange.change < 0 {
+          board.apply(exchange)
           has_improved = true
         }
       }
