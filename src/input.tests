@@ -202,6 +202,16 @@ test "rows between two stray quotes are refused, even if some lines there aren't
   expect complaint(:enrollments, known + rows) == stray_quotes(4)
 }
 
+test "a row after a lone carriage return between quotes is refused, as after a line feed" {
+  enrollments = "student,paper,note\nBo,Art,\"{each("\n", "\r")}Ann,Art,\"\nAnn,Bio,\n"
+  expect read_session(Files { ..valid_files(), enrollments, together: none }) fails BadInput {
+    source: :enrollments,
+    ..,
+  }
+
+  expect complaint(:enrollments, enrollments) == stray_quotes(2)
+}
+
 table Line | text: Str {
   whole    | "Bo,,Greek,"
   short    | "Bo,,Greek"
