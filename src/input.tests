@@ -204,11 +204,8 @@ test "rows between two stray quotes are refused, even if some lines there aren't
 
 test "a row after a lone carriage return between quotes is refused, as after a line feed" {
   enrollments = "student,paper,note\nBo,Art,\"{each("\n", "\r")}Ann,Art,\"\nAnn,Bio,\n"
-  expect read_session(Files { ..valid_files(), enrollments, together: none }) fails BadInput {
-    source: :enrollments,
-    ..,
-  }
-
+  files = Files { ..valid_files(), enrollments, together: none }
+  expect read_session(files) fails BadInput { source: :enrollments, .. }
   expect complaint(:enrollments, enrollments) == stray_quotes(2)
 }
 
@@ -222,22 +219,31 @@ table Line | text: Str {
   heading  | "Year 11"
 }
 
+table LineBreak | text: Str {
+  lf            | "\n"
+  crlf          | "\r\n"
+  cr            | "\r"
+}
+
 test "two rows are never joined by stray quotes, wherever those are and whatever is between" (
-  between: List<Line>,
+  first_break: LineBreak,
+  between: List<(Line, LineBreak)>,
   has_crlf: Bool,
   has_comma: (Bool, Bool),
 ) {
   var opening: List<Text> = ["Ann", "11", "Art", ""], closing: List<Text> = ["Ann", "", "Latin", ""]
   opening[each(0..4)].insert(0, if has_comma.0 { "\"so, " } else { "\"" })
   closing[each(0..4)].add(if has_comma.1 { ", so\"" } else { "\"" })
-  lines = ["student,year,paper,note\nCy,,Greek,\nDi,,Latin,", opening.join(",")]
-    + between.map(line => Text(line.text))
-    + [closing.join(",")]
+  inside = first_break.text + between.map(((line, ending)) => line.text + ending.text).join("")
+  joined = opening.join(",") + inside + closing.join(",")
+  lines: List<Text> = ["student,year,paper,note\nCy,,Greek,\nDi,,Latin,", joined]
   expect complaint(:enrollments, lines.join(if has_crlf { "\r\n" } else { "\n" })) != "nothing"
 }
 
 test "a note may have line breaks and commas" {
-  enrollments = "student,paper,note\nAnn,Art,\"Extra time,\nand a scribe\"\nAnn,Latin,\"a, b, c\"\nBo,Art,\"\n\""
+  notes =
+    "student,paper,note\nAnn,Art,\"Extra time,$and a scribe\"\nAnn,Latin,\"a, b, c\"\nBo,Art,\"$\""
+  enrollments = notes.replace("$", each(LineBreak.all).text)
   session = read_session(Files { ..valid_files(), enrollments, together: none })
   expect session.students.map(student => student.papers) == [[0, 1], [0]]
 }
