@@ -99,13 +99,16 @@ fn find_swallowed_rows(text: Str) -> Size? {
   none
 }
 
+// The CSV library refuses a lone carriage return outside quotes, but not between them.
+const line_breaks = ascii_set("\r\n")
+
 // Returns true if, without the cell's quotes, more than one of its lines would have enough cells to
 // be a row.
 fn looks_like_rows(cell: Str, column: Size, columns: Size) -> Bool {
-  if not cell.has('\n') { return false }
+  if cell.find_in(line_breaks) is none { return false }
 
   unquoted = ",".repeat(column) + cell + ",".repeat(columns - column - 1)
-  unquoted.lines().count(line => line.count(",") >= columns - 1) > 1
+  unquoted.split_in(line_breaks).count(line => line.count(",") >= columns - 1) > 1
 }
 
 fn group_by_student(enrollments: [EnrollmentRow], papers: Set<Text>) -> List<Student> {
