@@ -1,7 +1,7 @@
 // Reads a Session from the text of its CSV files.
 import csv
 import time
-import ./names { Name, appearance, find_look_alikes, has_no_look_alikes }
+import ./names { Name, appearance, find_look_alikes, has_no_look_alikes, has_word }
 import ./session { Hall, Period, Session, Student }
 import ./timetable { is_sound }
 
@@ -205,11 +205,18 @@ fn read_halls(text: Str) -> List<Hall> {
       fail BadInput { source: :halls, message: "{row.hall} is listed twice" }
     }
 
+    if is_total(row.hall) {
+      fail BadInput { source: :halls, message: "'{row.hall}' looks like a total, and not a hall" }
+    }
+
     halls.push(Hall { name: row.hall, desks: row.desks })
   }
 
   halls
 }
+
+// A spreadsheet's row of totals would double the desks.
+fn is_total(hall: Str) -> Bool { has_word(hall, "total") or has_word(hall, "totals") }
 
 // The harm that a mistake in reading would do, in the files' own names and times: however a sound
 // timetable is found, it can't have a clash or part a group.
@@ -297,10 +304,11 @@ spec fn has_periods(periods: [Period], rows: [PeriodRow]) -> Bool {
   }))
 }
 
-// No hall is there twice, since its desks would then count twice.
+// No hall is there twice, or is a total, since desks would then count twice.
 spec fn has_halls(halls: [Hall], rows: [HallRow]) -> Bool {
   halls == rows.map(row => Hall { name: row.hall, desks: row.desks })
     and halls.all_distinct(hall => appearance(hall.name))
+    and every hall in halls { not is_total(hall.name) }
 }
 
 // Each period ends after it starts, and before any later one does. So exams in different periods

@@ -364,6 +364,22 @@ test "no column takes mere marks for a name, though a name may have them" (
   expect column.accepts("Zoë", "\"{cell}{each("C", "7", "李", "Ⅱ", "①")}\"")
 }
 
+test "a hall is refused if its name has the word total or totals, in any case" {
+  word =
+    each("Total", "totals", "TOTAL", "toTALs", "Ｔｏｔａｌ", "To\u{ad}tal", "Grand\u{200b}Total")
+  before = each("", "Grand ", "Sub-", "(", "2", "all_")
+  hall = before + word + each("", ":", " desks", "2", "'s")
+  expect complaint(:halls, "hall,desks\nMain,2\n{hall},3\nGym,1\n")
+    == "'{hall}' looks like a total, and not a hall"
+}
+
+test "a hall may have total in a longer word, and other names may be Total" {
+  hall = each("Totality Room", "Subtotal", "Totalsum", "Totalé", "E\u{301}total", "To tal")
+  expect complaint(:halls, "hall,desks\n{hall},3\n") == "nothing"
+  expect complaint(:enrollments, valid_files().enrollments + "Total,Total\n") == "nothing"
+  expect complaint(:together, "group,paper\nTotal,Latin\nTotal,Greek\n") == "nothing"
+}
+
 test "mistakes in enrollments and groups are refused" {
   expect complaint(:enrollments, "student,paper\n") == "it has no enrollments"
   expect complaint(:enrollments, "student,paper\nAnn, \n") == "paper: can't be blank, on line 2"

@@ -102,6 +102,24 @@ test "a mistake is blamed on the file that has it" with scenarios {
   })
 }
 
+// Runs the tool on one period and one hall, with these files in place of any of the same name.
+fn run_on(files: [(Str, Str)]) -> CommandResult {
+  scenarios.write_file("periods", "date,start,end\n2027-05-10,09:00,10:30\n")
+  scenarios.write_file("halls", "hall,desks\nMain,10\n")
+  for (name, text) in files { scenarios.write_file(name, text) }
+  groups = if files.any(file => file.0 == "together") { " --together together" } else { "" }
+  run_command("enrollments periods halls{groups}")
+}
+
+test "a row of totals isn't taken for a hall" with scenarios {
+  with_tool(() => {
+    students = "student,paper\nAnn,Art\nBo,Art\nCy,Art\nDev,Art\n"
+    halls = "hall,desks\nMain,2\nGym,1\nGrand Total,3\n"
+    expect run_on([("enrollments", students), ("halls", halls)])
+      == refusal(2, "halls: 'Grand Total' looks like a total, and not a hall")
+  })
+}
+
 // Using only the last file would let the first one's groups run apart.
 test "a second file of groups is refused" with scenarios {
   with_tool(() => {

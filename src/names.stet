@@ -30,6 +30,14 @@ fn is_invisible(char: Char) -> Bool {
   not char.is_space() and (unicode.is_default_ignorable(char) or char.is_unsafe_to_print())
 }
 
+// A word is a run of letters, and `word` has to be in lower case. The name is tried both as it was
+// typed and as it appears, since an invisible character can either split a word or part two.
+pub fn has_word(name: Str, word: Str) -> Bool {
+  [unicode.name_key(name), appearance(name)].any(
+    text => unicode.split_where(text, char => not unicode.is_letter(char)).has(word)
+  )
+}
+
 pub spec fn has_no_look_alikes(names: [Text]) -> Bool {
   every first in names {
     every second in names {
