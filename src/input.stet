@@ -34,6 +34,7 @@ pub fn read_session(files: Files) -> Session {
     csv.decode<TogetherRow>(text, ',', trimmed) returns rows
       and has_groups(result.together, result.papers, rows)
       and has_no_look_alikes(rows.map(row => Text(row.group)))
+      and has_no_lone_papers(rows)
   }
 
   claim if succeeds {
@@ -140,6 +141,7 @@ fn read_groups(text: Str, papers: Set<Text>) -> List<List<Size>> {
     csv.decode<TogetherRow>(text, ',', trimmed) returns found
       and has_groups(result, papers.keys(), found)
       and has_no_look_alikes(found.map(row => Text(row.group)))
+      and has_no_lone_papers(found)
   }
 
   rows = read_rows<TogetherRow>(:together, text)
@@ -162,6 +164,13 @@ fn read_groups(text: Str, papers: Set<Text>) -> List<List<Size>> {
     paper = papers.position(row.paper)
       else fail BadInput { source: :together, message: "nobody is enrolled in {row.paper}" }
     groups.get_or_insert(row.group, []).push_unique(paper)
+  }
+
+  // A misspelled group has only one paper, and would let that paper run apart from the others.
+  for name, numbers in groups {
+    if numbers.size < 2 {
+      fail BadInput { source: :together, message: "the group '{name}' has only one paper" }
+    }
   }
 
   groups.values()
@@ -294,6 +303,13 @@ spec fn has_groups(groups: [List<Size>], papers: [Text], rows: [TogetherRow]) ->
         }
       }
     }
+}
+
+// Each paper that's listed for a group has a different one to run with.
+spec fn has_no_lone_papers(rows: [TogetherRow]) -> Bool {
+  every row in rows {
+    any other in rows { other.group == row.group and other.paper != row.paper }
+  }
 }
 
 spec fn has_periods(periods: [Period], rows: [PeriodRow]) -> Bool {

@@ -149,9 +149,17 @@ test "valid files are accepted, with every enrollment and group, however they're
     return
   }
 
-  known = in_one_case(grouped.filter(row => enrolled.any(other => other.1 == row.1)))
-  if known != grouped {
+  listed = in_one_case(grouped.filter(row => enrolled.any(other => other.1 == row.1)))
+  if listed != grouped {
     expect read_session(files) fails BadInput { source: :together, .. }
+  }
+
+  known = listed.filter(row => listed.any(other => other.0 == row.0 and other.1 != row.1))
+  if known != listed {
+    expect read_session(Files {
+      ..files,
+      together: dialect.write("group", listed),
+    }) fails BadInput { source: :together, .. }
   }
 
   session = read_session(Files { ..files, together: dialect.write("group", known) })
@@ -331,7 +339,7 @@ fn Respelling.apply(self, name: Str) -> Text {
 table NameColumn | source: Source | file: Str {
   student        | :enrollments   | "student,paper\n$1,Latin\nBo,Art\n$2,Greek"
   paper          | :enrollments   | "student,paper\nAnn,$1\nBo,Latin\nCy,Greek\nDi,$2"
-  group          | :together      | "group,paper\n$1,Latin\narts,Art\n$2,Greek"
+  group          | :together      | "group,paper\n$1,Latin\n$1,Art\nb,Art\nb,Latin\n$2,Greek\n$2,Art"
   hall           | :halls         | "hall,desks\n$1,5\nGym,5\n$2,5"
 }
 

@@ -120,6 +120,16 @@ test "a row of totals isn't taken for a hall" with scenarios {
   })
 }
 
+test "a group with only one paper is refused, however often it's listed" with scenarios {
+  with_tool(() => {
+    students = "student,paper\nAnn,French\nBo,German\nBo,Art\nCy,Latin\n"
+    groups =
+      "group,paper\nlanguages,French\nlanguages,Latin\n" + "langauges,German\n".repeat(each(1, 2))
+    expect run_on([("enrollments", students), ("together", groups)])
+      == refusal(2, "together: the group 'langauges' has only one paper")
+  })
+}
+
 // Using only the last file would let the first one's groups run apart.
 test "a second file of groups is refused" with scenarios {
   with_tool(() => {

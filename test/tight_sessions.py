@@ -42,6 +42,7 @@ def random_session(seed):
         [paper for paper in chance.sample(taken, 3) if period_of[paper] == period_of[first]] + [first]
         for first in chance.sample(taken, chance.randint(0, 3))
     ]
+    together = [group for group in together if len(set(group)) > 1]  # A group of one paper is refused.
     desks = max(Counter(period_of[paper] for paper in taken).values()) + chance.randint(0, 1)
     first_hall = chance.randint(0, desks)
     return session_of(enrollments, days, [first_hall, desks - first_hall], together)
