@@ -107,11 +107,13 @@ fn papers_by_owner(rows: [(Awkward, Awkward)]) -> List<List<Text>> {
   )
 }
 
-// Leaves out each row that has "Art" or "art" in a column that already has the other.
-fn in_one_case(rows: [(Awkward, Awkward)]) -> List<(Awkward, Awkward)> {
+// Leaves out each row that has another spelling of a name that's already in its column.
+fn in_one_spelling(rows: [(Awkward, Awkward)]) -> List<(Awkward, Awkward)> {
   var kept = List<(Awkward, Awkward)>()
   for row in rows {
-    if not kept.any(other => differ_in_case(other.0, row.0) or differ_in_case(other.1, row.1)) {
+    if not kept.any(
+      other => are_two_spellings(other.0, row.0) or are_two_spellings(other.1, row.1)
+    ) {
       kept.push(row)
     }
   }
@@ -119,8 +121,11 @@ fn in_one_case(rows: [(Awkward, Awkward)]) -> List<(Awkward, Awkward)> {
   kept
 }
 
-fn differ_in_case(one: Awkward, other: Awkward) -> Bool {
-  one != other and one.text.equals_no_case_ascii(other.text)
+fn are_two_spellings(one: Awkward, other: Awkward) -> Bool {
+  (one, other) is (:plain, :lower_case)
+    | (:lower_case, :plain)
+    | (:number, :padded)
+    | (:padded, :number)
 }
 
 fn Session.names_of(self, papers: [Size]) -> List<Text> {
@@ -133,7 +138,7 @@ test "valid files are accepted, with every enrollment and group, however they're
   grouped: List<(Awkward, Awkward)>,
   dialect: Dialect,
 ) {
-  enrolled = in_one_case(drawn)
+  enrolled = in_one_spelling(drawn)
   if enrolled != drawn {
     expect complaint(:enrollments, dialect.write("student", drawn)).contains("look like one name")
   }
@@ -149,7 +154,7 @@ test "valid files are accepted, with every enrollment and group, however they're
     return
   }
 
-  listed = in_one_case(grouped.filter(row => enrolled.any(other => other.1 == row.1)))
+  listed = in_one_spelling(grouped.filter(row => enrolled.any(other => other.1 == row.1)))
   if listed != grouped {
     expect read_session(files) fails BadInput { source: :together, .. }
   }
@@ -357,6 +362,24 @@ test "no column takes two spellings of a name for two names, and either will do 
 
   if respelled != name { expect not column.accepts(name, respelled) }
   expect column.accepts(respelled, "{name}8")
+}
+
+test "no column has two numbers that differ only in leading zeros, and either will do by itself" (
+  column: NameColumn,
+  number: u64,
+  zeros: (u8, u8),
+) {
+  first = "0".repeat(zeros.0 % 4) + "{number}"
+  second = "0".repeat(zeros.1 % 4) + "{number}"
+  if first != second { expect not column.accepts(first, second) }
+  expect column.accepts(first, "{second}1")
+  expect column.accepts("{first}a", "0{first}a")
+}
+
+test "leading zeros count in any script, and in a number of any length" {
+  (first, second) =
+    each(("0", "000"), ("٧", "٠٠٧"), ("7", "００７"), ("0{"9".repeat(40)}", "9".repeat(40)))
+  expect not each(NameColumn.all).accepts(first, second)
 }
 
 // What people put in a cell for "as above" or "unknown", and what only looks like an empty one.

@@ -130,6 +130,17 @@ test "a group with only one paper is refused, however often it's listed" with sc
   })
 }
 
+test "a number with and without its leading zeros isn't taken for two names" with scenarios {
+  with_tool(() => {
+    (rows, both) =
+      each(("007,Art\n7,Bio\n", "'007' and '7'"), ("Ann,0580\nBo,580\n", "'0580' and '580'"))
+
+    problem = "{both} look like one name; spell them the same, or make them differ more"
+    expect run_on([("enrollments", "student,paper\n{rows}")])
+      == refusal(2, "enrollments: {problem}")
+  })
+}
+
 // Using only the last file would let the first one's groups run apart.
 test "a second file of groups is refused" with scenarios {
   with_tool(() => {

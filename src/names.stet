@@ -15,15 +15,23 @@ fn has_letter_or_number(name: Str) -> Bool {
   )
 }
 
-// Returns the same text for names that differ only in case, in spacing, in invisible characters, or
-// in how a letter was typed.
+// Returns the same text for names that differ only in case, in spacing, in invisible characters, in
+// how a letter was typed, or in a number's leading zeros.
 pub fn appearance(name: Str) -> Text {
   var visible = ""
   for char in name.chars {
     if not is_invisible(char) { visible.push_char(char) }
   }
 
-  unicode.words(unicode.name_key(unicode.nfkc(visible))).join(" ")
+  without_leading_zeros(unicode.words(unicode.name_key(unicode.nfkc(visible))).join(" "))
+}
+
+// A spreadsheet drops these from a name that's all digits. Any other name is left as it is.
+fn without_leading_zeros(name: Str) -> Text {
+  if not name.chars.all(char => unicode.is_digit(char)) { return name }
+
+  (zeros, rest) = unicode.split_prefix_where(name, char => unicode.digit_value(char) == 0)
+  if rest.is_empty() { unicode.first_graphemes(zeros, 1) } else { rest }
 }
 
 fn is_invisible(char: Char) -> Bool {
