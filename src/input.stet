@@ -11,6 +11,8 @@ pub type Source = enrollments | periods | halls | together
 pub data BadInput { source: Source, message: Text }
 
 data EnrollmentRow { student: Name, paper: Name }
+  where not is_header(student, paper), "the headings are repeated as an enrollment"
+
 data PeriodRow { date: time.Date, start: time.TimeOfDay, end: time.TimeOfDay }
 data HallRow { hall: Name, desks: u32 }
 data TogetherRow { group: Name, paper: Name }
@@ -19,6 +21,15 @@ EnrollmentRow is csv.Csv
 PeriodRow is csv.Csv
 HallRow is csv.Csv
 TogetherRow is csv.Csv
+
+// When two exports are joined, the second one's header becomes a row.
+fn is_header(student: Str, paper: Str) -> Bool {
+  match appearance(student) {
+    "student" => appearance(paper) == "paper"
+    "paper" => appearance(paper) == "student"
+    else => false
+  }
+}
 
 const trimmed = csv.RecordOptions { trim_cells: true }
 

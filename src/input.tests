@@ -382,6 +382,23 @@ test "leading zeros count in any script, and in a number of any length" {
   expect not each(NameColumn.all).accepts(first, second)
 }
 
+test "the headings are refused as an enrollment, in either order and however they're spelled" (
+  changes: (List<Respelling>, List<Respelling>),
+) {
+  var student = Text("student"), paper = Text("paper")
+  for change in changes.0.first_items(4) { student = change.apply(student) }
+  for change in changes.1.first_items(4) { paper = change.apply(paper) }
+
+  row = each("{student},{paper}", "{paper},{student}")
+  expect complaint(:enrollments, "{valid_files().enrollments}{row}\nDi,Art\n")
+    == "the headings are repeated as an enrollment, on line 6"
+}
+
+test "an enrollment may have one of the headings as a name" {
+  row = each("student,Art", "Di,paper", "paper,paper", "student,student", "student 1,paper 1")
+  expect complaint(:enrollments, valid_files().enrollments + row) == "nothing"
+}
+
 // What people put in a cell for "as above" or "unknown", and what only looks like an empty one.
 const placeholders = "\"'”“’\u{2033}\u{3003}„»-–—.,?*_^↑=/\u{200b}\u{feff}\u{3164}\u{0}"
 

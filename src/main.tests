@@ -141,6 +141,13 @@ test "a number with and without its leading zeros isn't taken for two names" wit
   })
 }
 
+test "the header of a second export isn't taken for an enrollment" with scenarios {
+  with_tool(() => {
+    expect run_on([("enrollments", "student,paper\nAnn,Art\n\u{feff}Paper,Student\nBio,Ann\n")])
+      == refusal(2, "enrollments: the headings are repeated as an enrollment, on line 3")
+  })
+}
+
 // Using only the last file would let the first one's groups run apart.
 test "a second file of groups is refused" with scenarios {
   with_tool(() => {
