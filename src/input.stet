@@ -1,7 +1,7 @@
 // Reads a Session from the text of its CSV files.
 import csv
 import time
-import ./names { Name, appearance, find_look_alikes, has_no_look_alikes, has_word }
+import ./names { Name, appearance, find_look_alikes, has_no_look_alikes, has_word, looks_blank }
 import ./session { Hall, Period, Session, Student }
 import ./timetable { is_sound }
 
@@ -87,7 +87,30 @@ fn read_rows<T: csv.Csv + Owned>(source: Source, text: Str) -> List<T> {
     fail BadInput { source, message }
   }
 
-  csv.decode<T>(text, ',', trimmed) catch e { fail BadInput { source, message: "{e}" } }
+  rows = csv.decode<T>(text, ',', trimmed) catch e { fail BadInput { source, message: "{e}" } }
+  unheaded = find_unheaded_cell(text) catch e { fail BadInput { source, message: "{e}" } }
+  if unheaded is some((line, column)) {
+    message = "column {column + 1} has no heading, but isn't blank on line {line}"
+    fail BadInput { source, message }
+  }
+
+  rows
+}
+
+// A cell under a blank heading would be ignored, though it may be a second paper. Returns the line
+// and column of the first one that isn't blank itself.
+fn find_unheaded_cell(text: Str) -> (Size, Size)? {
+  var reader = csv.named_reader(text, ',')
+  is_unheaded = reader.names.map(heading => looks_blank(heading))
+  if not is_unheaded.has(true) { return none }
+
+  while reader.next() {
+    for column, cell in reader.row {
+      if is_unheaded[column] and not looks_blank(cell) { return (reader.line, column) }
+    }
+  }
+
+  none
 }
 
 fn check_spellings(source: Source, column: [Text]) {

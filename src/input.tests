@@ -9,6 +9,15 @@ fn valid_files() -> Files {
   }
 }
 
+fn Files.text_of(self, source: Source) -> Text {
+  match source {
+    :enrollments => @enrollments
+    :periods => @periods
+    :halls => @halls
+    :together => @together else ""
+  }
+}
+
 fn Files.with_text(take self, source: Source, text: Str) -> Files {
   match source {
     :enrollments => Files { ..self, enrollments: text }
@@ -428,6 +437,58 @@ test "a hall may have total in a longer word, and other names may be Total" {
   expect complaint(:together, "group,paper\nTotal,Latin\nTotal,Greek\n") == "nothing"
 }
 
+table Blank | text: Str {
+  empty     | ""
+  spaces    | " \t"
+  quoted    | "\"\""
+  no_break  | "\u{a0}"
+  invisible | "\u{200b}"
+}
+
+// Returns one of the valid files with a column put in. `cell` gives its cell for each line.
+fn with_column(source: Source, column: Size, cell: fn(Int) -> Text) -> Text {
+  var text = ""
+  for at, line in valid_files().text_of(source).lines() {
+    var cells = line.split(',').map(old_cell => Text(old_cell))
+    cells.insert(min(column, cells.size), cell(at + 1))
+    text.add("{cells.join(",")}\n")
+  }
+
+  text
+}
+
+test "in any file, an extra column is ignored only if it has a heading or is wholly blank" (
+  source: Source,
+  heading: Blank,
+  blank: Blank,
+) {
+  column = each(0..=2)
+  filled = each(2, 3)
+  content = each("Bio", "0", "-")
+  session = read_session(valid_files())
+  for (top, cell) in [(heading.text, blank.text), ("note", content), (heading.text, content)] {
+    text = with_column(source, column, line => if line == 1 {
+      top
+    } else if line == filled {
+      cell
+    } else {
+      blank.text
+    })
+
+    if top != "note" and cell == content {
+      expect complaint(source, text)
+        == "column {column + 1} has no heading, but isn't blank on line {filled}"
+    } else {
+      expect read_session(valid_files().with_text(source, text)) == session
+    }
+  }
+}
+
+test "every column that has no heading is looked at" {
+  expect complaint(:enrollments, "student,,paper,,\nAnn,,Art,,\n,,,,\n\nBo,,Art,,Bio\n")
+    == "column 5 has no heading, but isn't blank on line 5"
+}
+
 test "mistakes in enrollments and groups are refused" {
   expect complaint(:enrollments, "student,paper\n") == "it has no enrollments"
   expect complaint(:enrollments, "student,paper\nAnn, \n") == "paper: can't be blank, on line 2"
@@ -455,14 +516,7 @@ test "a damaged file is read or refused, and never causes a panic" (
   position: u16,
   new_byte: u8?,
 ) {
-  files = valid_files()
-  var bytes = copy (match source {
-    :enrollments => files.enrollments
-    :periods => files.periods
-    :halls => files.halls
-    :together => files.together else ""
-  }).bytes
-
+  var bytes = valid_files().text_of(source).into_bytes()
   at = Int(position) % bytes.size
   if new_byte is some(byte) { bytes[at] = byte } else { bytes.truncate(at) }
   _ = read_session(valid_files().with_text(source, bytes.utf8_lossy())) catch _ { return }

@@ -148,6 +148,27 @@ test "the header of a second export isn't taken for an enrollment" with scenario
   })
 }
 
+test "a second paper under a blank heading isn't ignored" with scenarios {
+  with_tool(() => {
+    expect run_on([("enrollments", "student,paper,\nAnn,Art,Bio\nBo,Bio,\n")])
+      == refusal(2, "enrollments: column 3 has no heading, but isn't blank on line 2")
+  })
+}
+
+const unsuspicious: [u8] = embed "../test/unsuspicious.out"
+
+test "files that only come close to the misleading ones are read as written" with scenarios {
+  with_tool(() => {
+    files = [
+      ("enrollments", "student,paper,note,\n007,0580,extra time,\n70,0580,,\n700,paper,,\n"),
+      ("halls", "hall,desks\nTotality Room,3\n"),
+      ("together", "group,paper\nboth,0580\nboth,paper\n"),
+    ]
+
+    expect run_on(files) == CommandResult { stdout: unsuspicious.utf8_lossy() }
+  })
+}
+
 // Using only the last file would let the first one's groups run apart.
 test "a second file of groups is refused" with scenarios {
   with_tool(() => {

@@ -34,6 +34,10 @@ fn without_leading_zeros(name: Str) -> Text {
   if rest.is_empty() { unicode.first_graphemes(zeros, 1) } else { rest }
 }
 
+pub fn looks_blank(cell: Str) -> Bool {
+  cell.chars.all(char => char.is_space() or is_invisible(char))
+}
+
 fn is_invisible(char: Char) -> Bool {
   not char.is_space() and (unicode.is_default_ignorable(char) or char.is_unsafe_to_print())
 }
