@@ -202,7 +202,7 @@ fn read_groups(text: Str, papers: Set<Text>) -> List<List<Size>> {
 
   // A misspelled group has only one paper, and would let that paper run apart from the others.
   for name, numbers in groups {
-    if numbers.size < 2 {
+    if numbers.all(paper => paper == numbers[0]) {
       fail BadInput { source: :together, message: "the group '{name}' has only one paper" }
     }
   }
