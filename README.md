@@ -32,6 +32,8 @@ The inputs are CSV files in UTF-8, with a header row.
 | HALLS | `hall,desks` | a hall, in the order that you'd like them used |
 | `--together` (optional) | `group,paper` | a paper that must run with the others in its group |
 
+Some files are refused because they would mislead: a hall with the word "total" or "totals" in its name, a group with only one paper, two numbers in a column such as `007` and `7`, a header that's repeated among the enrollments, or a cell under a blank heading. NOTES.md has the exact rules. Nothing else is guessed at, so **typos, the word "ditto" and a paper under some other heading are read as written**. A misspelled student is another student, `ditto` is a name, and a column such as `paper2` is ignored.
+
 `--tries N` sets how many random swaps are considered, 500,000 by default. In our trials a school of 1,500 students took 3 seconds. A university of 30,000 students and 1,500 papers took 10 seconds, or over a minute when it was squeezed into six days.
 
 It exits with 1 if it found no timetable, with 2 for a mistake in the arguments or files, and with 3 if the Python went wrong or the output couldn't be written. A large session that has no timetable can take two minutes to give up.
@@ -43,6 +45,7 @@ Neither the Python nor the chain search is proved, so **their timetables are che
 **Proved, from the files to the session.** This starts at the rows that Stet's CSV library finds, and covers the files that are accepted.
 - The plan is made from the files that the command line names, and the search is given the `--tries` that it asks for.
 - The session has every enrollment, group, period and hall in those rows, and no others. No student, paper or hall is in it twice, even under two spellings that look alike, and no two periods overlap.
+- Every group in the file has at least two different papers, and no hall has a name that's recognized as a total.
 - So in a timetable that passes the check, two papers that are listed for one student never overlap by the clock, and two that are listed for one group are in the same period.
 
 **Proved, from the session to the plan:**
@@ -60,7 +63,8 @@ Neither the Python nor the chain search is proved, so **their timetables are che
 
 **Only tested:**
 - Turning a file's text into rows, accepting valid files, and refusing stray quotes. Generated files with awkward names are compared with a plain model.
-- Which spellings look alike. NOTES.md has the rule.
+- Which spellings look alike, including numbers with leading zeros, and which halls' names are totals. NOTES.md has the rules.
+- Refusing a header that's repeated among the enrollments, and a cell under a blank heading.
 - Handing the request on to the old module, in src/old_timetabler.py. On 300 small, tight sessions, a script compares the page with that module's own answer. The old timetable wins some of those, the new one wins others, and the rest are ties.
 - Copying the seating into the page's Halls column, the Desks row, how labels, dates and times are written, the "Points each" column, and lining up the columns. Scripts audit the printed page for those sessions, a school and a university, with a recount of their own.
 - That the Python finds a draft. It's a heuristic, and on a very tight session it may give up though a timetable exists.
