@@ -35,6 +35,8 @@ None.
 - These are refused: a file of enrollments with none in it, a name that's blank or only marks (a ditto mark, a dash), a group's paper that nobody takes, a hall that's listed twice, periods that overlap, and a period that doesn't end later on the day that it starts.
 - A name that starts or ends with any other kind of space, such as a no-break space, is refused.
 - A quoted cell may have line breaks, but it's refused if, without the quotes, more than one of its lines would have enough cells to be a row. That's how two stray quotes or ditto marks lose rows. A lone carriage return counts as a line break.
+- A heading, or a cell under a blank one, is blank if it has only spaces and invisible characters. Two columns can't have the same heading, even one that's just a space, but any number may have an empty one.
+- A hall's name is also refused if it only looks as though it has the word "total", as when that's in full-width letters or has an invisible character in it.
 - An option that's given twice is refused, so all the groups go in one `--together` file.
 - In each period the largest paper is seated first, in the first hall that holds it whole. If no hall does, it fills the halls' free desks in order.
 - If the Python fails or returns a timetable that breaks a rule, nothing is published, since there's no old score to beat.
