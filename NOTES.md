@@ -5,11 +5,11 @@ None.
 
 ## Rules that must always hold
 1. No student has two exams at once.
-2. No period needs more desks than exist.
+2. No period needs more desks than its open halls have.
 3. Papers that must run together stay together.
 4. The published timetable never has a higher total hardship score than the old one.
 5. No paper is left out: each has one period, and that period exists.
-6. Every candidate has a desk, and no hall is given more candidates than it has desks.
+6. Every candidate has a desk, no hall is given more candidates than it has desks, and nobody is seated in a closed hall.
 7. These rules hold for every row of the files. A row that isn't blank is used, or else its file is refused.
 8. Every count and score on the page is true of the timetable that it's shown for.
 9. A file that would mislead in one of these ways is refused, with exit code 2 and a message that names the file and the offending name or line. Nothing else is guessed at.
@@ -18,12 +18,15 @@ None.
    - Two names in one column are all digits and differ only in leading zeros, as `007` and `7` do. Either alone is fine, and is printed as written.
    - An enrollment's student and paper look like "student" and "paper", in either order.
    - A cell that isn't blank is under a heading that is, in any file.
-10. At any `--tries`, neither a single chain swap nor an exchange of all the papers of two periods would lower the score of the chain swaps' timetable.
+10. At any `--tries`, neither a single chain swap nor an exchange of all the papers of two periods would lower the score of the chain swaps' timetable, unless it broke one of these rules.
+11. No paper is in a period that its `--when` rows or its length rule out.
+12. The draft, the single moves and the chain swaps all keep every limit. None is bent to spare hardship.
+13. A session is never called impossible when the search merely gave up.
 
 ## Other rules
 - Hardship is, for each student: 100 points for each exam after the second on one day, 10 for two exams back to back, 5 for any other two on one day, and 1 for two on consecutive calendar days.
 - The better timetable is the one with the lower total. That can leave one student worse off, and can even add a third exam to someone's day if that saves others more than it costs.
-- Hall totals are the desks used in each hall in each period. Every hall is open in every period, papers may share a hall, and a paper may be split between halls.
+- Hall totals are the desks used in each hall in each period. Papers may share a hall, and a paper may be split between halls.
 - The chain swaps start only from the draft, so they occasionally lose to the old timetable, which is then published as it is.
 - If the two timetables have the same score, the old one is published.
 - The same files and options always give the same timetable.
@@ -38,5 +41,12 @@ None.
 - A heading, or a cell under a blank one, is blank if it has only spaces and invisible characters. Two columns can't have the same heading, even one that's just a space, but any number may have an empty one.
 - A hall's name is also refused if it only looks as though it has the word "total", as when that's in full-width letters or has an invisible character in it.
 - An option that's given twice is refused, so all the groups go in one `--together` file.
-- In each period the largest paper is seated first, in the first hall that holds it whole. If no hall does, it fills the halls' free desks in order.
+- In each period the largest paper is seated first, in the first open hall that holds it whole. If no hall does, it fills the open halls' free desks in order.
+- A span's `from` and `to` are each a date, or a date and a time with one space between them. A date alone is its day's start in `from`, and its day's end in `to`. A period that only touches a span's edge doesn't overlap it.
+- A paper with `only` rows needs a period that's wholly within one of those spans. Two that meet aren't joined into one. Its period may overlap none of its `never` spans, whatever its `only` rows say.
+- A paper that has a length needs a period at least that long. Papers that run together need one period that suits them all.
+- A hall is closed for the whole of each period that overlaps any of its spans. Its hall total then reads `closed`, and the Desks row still has all of its desks.
+- Fixing every paper as in a valid timetable gives that timetable, and a few fixed papers mustn't cripple the search.
+- No timetable is possible if a paper, with any that run with it, has no period that's allowed, long enough and has enough open desks. The message names those papers. Nor is one possible if two papers that share a student each have just one such period, and it's the same one. The message names both, and the student.
+- In the files of limits, a repeated row counts once and a header alone is fine. These are refused: a paper that nobody takes, a hall that isn't among the halls, a rule that isn't exactly `only` or `never`, a blank or malformed date or time, a span that doesn't end after it starts or that overlaps no period, minutes that aren't a whole number from 1 to 1440, and two different lengths for one paper.
 - If the Python fails or returns a timetable that breaks a rule, nothing is published, since there's no old score to beat.
