@@ -1,6 +1,7 @@
 // Reads a Session from the text of its CSV files.
 import csv
 import time
+import ./limits { Limits, instant }
 import ./names { Name, appearance, find_look_alikes, has_no_look_alikes, has_word, looks_blank }
 import ./session { Hall, Period, Session, Student }
 import ./timetable { is_sound }
@@ -73,6 +74,7 @@ pub fn read_session(files: Files) -> Session {
   papers = Set.of(enrollments.map(row => Text(row.paper)).sorted())
   Session {
     papers: papers.keys(),
+    limits: List.filled(papers.size, Limits {}),
     students: group_by_student(enrollments, papers),
     together: if files.together is some(text) { read_groups(text, papers) } else { [] },
     periods: read_periods(files.periods),
@@ -372,10 +374,6 @@ spec fn never_overlap(periods: [Period]) -> Bool {
 
 spec fn ends_before(earlier: Period, later: Period) -> Bool {
   instant(earlier.date, earlier.end) <= instant(later.date, later.start)
-}
-
-spec fn instant(date: time.Date, at: time.TimeOfDay) -> Int {
-  (((date.day_number() * 24 + at.hour) * 60 + at.minute) * 60 + at.second) * 1000 + at.ms
 }
 
 spec fn is_among(papers: [Text], numbers: [Size], name: Str) -> Bool {

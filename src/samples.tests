@@ -1,6 +1,7 @@
 // Small sessions for the other tests.
 import random
 import time
+import ./limits { Edge, Limits, Span }
 import ./session { Hall, Period, Session, Student }
 
 // Returns a period for each item of `days`, which counts from 2027-05-10 and has to be sorted.
@@ -15,22 +16,43 @@ pub fn periods_on(days: [Int]) -> List<Period> {
   })
 }
 
-// `enrollments` has each student's papers, and `halls` has each hall's desks.
+pub fn span(from: Str, to: Str) -> Span {
+  Span {
+    from: Edge.read(from) else panic("that's an edge"),
+    to: Edge.read(to) else panic("that's an edge"),
+  }
+}
+
+fn span_of(period: Period) -> Span {
+  Span {
+    from: Edge { date: period.date, time_of_day: period.start },
+    to: Edge { date: period.date, time_of_day: period.end },
+  }
+}
+
+// `enrollments` has each student's papers, and `halls` has each hall's desks. `only` has some
+// papers, each with a period that it's limited to.
 pub fn session_of(
   enrollments: [List<Size>],
   days: [Int],
   halls: [u32] = [100],
   together: [List<Size>] = [],
+  only: [(Size, Size)] = [],
 ) -> Session {
   last_paper = (enrollments + together).flat_map(papers => copy papers).max()
+  periods = periods_on(days)
+  var limits = List.filled(last_paper.map(last => last + 1) else 0, Limits {})
+  for (paper, period) in only { limits[paper].only.push(span_of(periods[period])) }
+
   Session {
-    papers: List.filled_by(last_paper.map(last => last + 1) else 0, at => "P{at}"),
+    papers: List.filled_by(limits.size, at => "P{at}"),
+    limits,
     students: List.filled_by(enrollments.size, at => Student {
       name: "S{at}",
       papers: enrollments[at],
     }),
     together: copy together,
-    periods: periods_on(days),
+    periods,
     halls: List.filled_by(halls.size, at => Hall { name: "H{at}", desks: halls[at] }),
   }
 }

@@ -1,6 +1,7 @@
 // An exam session: who takes what, and the periods and halls that there are for it. Papers,
 // students, periods and halls are known by their positions in a Session's lists.
 import time
+import ./limits { Limits }
 
 pub data Student { name: Text, papers: List<Size> }
   where every i in 0..papers.size { not papers[..i].has(papers[i]) }
@@ -10,14 +11,16 @@ pub data Hall { name: Text, desks: u32 }
 
 pub data Session {
   papers: List<Text>,
+  limits: List<Limits>,  // by paper
   students: List<Student>,
   together: List<List<Size>>,  // Each group's papers must run in one period.
   periods: List<Period>,
   halls: List<Hall>,
 }
-  where every student in students {
-    every paper in student.papers { paper < papers.size }
-  },
+  where limits.size == papers.size,
+    every student in students {
+      every paper in student.papers { paper < papers.size }
+    },
     every group in together {
       every paper in group { paper < papers.size }
     },
@@ -36,7 +39,7 @@ pub Period is Shown {
 }
 
 // Leaves out the seconds, unless there are some.
-fn clock_text(at: time.TimeOfDay) -> Text {
+pub fn clock_text(at: time.TimeOfDay) -> Text {
   if at.second == 0 and at.ms == 0 {
     "{at.hour.zero_pad(2)}:{at.minute.zero_pad(2)}"
   } else {

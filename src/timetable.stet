@@ -1,5 +1,6 @@
 // The rules that every timetable has to keep, and the check that it does. A timetable is a list,
 // `period_of`, that gives each paper's period.
+import ./limits { meets_limits }
 import ./session { Session, Student, all_desks, candidates }
 
 // Every paper has one period, and that period exists.
@@ -40,11 +41,21 @@ spec fn keeps_together(session: Session, period_of: [Size]) -> Bool {
   }
 }
 
+// No paper is in a period that its spans or its length rule out.
+spec fn keeps_limits(session: Session, period_of: [Size]) -> Bool {
+  every paper, limits in session.limits {
+    period_of.get(paper) is some(at)
+      and session.periods.get(at) is some(period)
+      and meets_limits(limits, period)
+  }
+}
+
 pub spec fn is_sound(session: Session, period_of: [Size]) -> Bool {
   is_complete(session, period_of)
     and has_no_clash(session, period_of)
     and has_enough_desks(session, period_of)
     and keeps_together(session, period_of)
+    and keeps_limits(session, period_of)
 }
 
 pub table Breach | message: LogLine {
@@ -52,6 +63,7 @@ pub table Breach | message: LogLine {
   clash          | "a student has two exams at once"
   too_few_desks  | "a period needs more desks than exist"
   parted         | "papers that must run together are apart"
+  ruled_out      | "a paper is in a period that its dates or its length rule out"
 }
 
 // Returns a rule that the timetable breaks, or none if it keeps them all.
@@ -62,6 +74,9 @@ pub fn find_breach(session: Session, period_of: [Size]) -> Breach? {
   if period_of.any(period => period >= session.periods.size) { return :incomplete }
   if session.students.any(student => has_clash(student, period_of)) { return :clash }
   if session.together.any(group => is_parted(group, period_of)) { return :parted }
+  for paper, period in period_of {
+    if not session.limits[paper].allow(session.periods[period]) { return :ruled_out }
+  }
 
   desks = session.desks()
   counts = session.candidate_counts()

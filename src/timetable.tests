@@ -27,6 +27,12 @@ test "every paper of a group has to be in one period" {
   expect find_breach(session, [1, 1, 0]) == :parted
 }
 
+test "every paper has to be in a period that its limits allow" {
+  session = session_of([[0], [1]], days: [0, 0, 1], only: [(1, 0), (1, 2)])
+  expect find_breach(session, [1, each(0, 2)]) is none
+  expect find_breach(session, [0, 1]) == :ruled_out
+}
+
 test "a session with nothing in it is sound" {
   expect find_breach(session_of([], days: [], halls: []), []) is none
 }
