@@ -3,7 +3,7 @@ import unicode { Align }
 import ./hardship { Burden, total_count, total_hardship }
 import ./plan { Plan, is_all_checked }
 import ./seating { Seating, Seats, has_papers_of, has_true_totals, seat_period }
-import ./session { Hall, Session, candidates }
+import ./session { Hall, Session, candidates, is_open }
 
 type Rows = List<List<Text>>
 
@@ -32,7 +32,7 @@ pub fn render(session: Session, plan: Plan) -> Text {
     invariant seatings.size == period
     invariant every at, seating in seatings {
       has_papers_of(seating, session, plan.published().period_of, at)
-        and has_true_totals(seating, session.halls)
+        and has_true_totals(seating, session.halls, session.periods[at])
     }
 
     seatings.push(seat_period(session, plan.published().period_of, period))
@@ -113,7 +113,12 @@ fn hall_rows(session: Session, seatings: [Seating]) -> Rows {
   var rows: Rows = [row("Period", session.halls.map(hall => hall.name) + ["All halls"])]
   for period, seating in seatings {
     totals = seating.hall_totals
-    rows.push(row("{session.periods[period]}", totals.map(n => "{n}") + ["{totals.sum()}"]))
+    times = session.periods[period]
+    cells = List.filled_by(totals.size, hall => {
+      if session.halls[hall].is_closed_in(times) { Text("closed") } else { "{totals[hall]}" }
+    })
+
+    rows.push(row("{times}", cells + ["{totals.sum()}"]))
   }
 
   rows.push(row("Desks", session.halls.map(hall => "{hall.desks}") + ["{session.desks()}"]))
@@ -175,14 +180,15 @@ spec fn is_row_for(cells: [Text], session: Session, paper: Int, period: Int, cou
     and how_many == signed_decimal(count)
 }
 
-// Each period's seating has that period's candidates, and overfills no hall.
+// Each period's seating has that period's candidates, overfills no hall and uses no closed one.
 spec fn seats_everyone(seatings: [Seating], session: Session, period_of: [Size]) -> Bool {
   seatings.size == session.periods.size and every period, seating in seatings {
-    has_papers_of(seating, session, period_of, period) and has_true_totals(seating, session.halls)
+    has_papers_of(seating, session, period_of, period)
+      and has_true_totals(seating, session.halls, session.periods[period])
   }
 }
 
-// Each total is in its period's row, under its hall's name.
+// Each total is in its period's row, under its hall's name. A closed hall says so instead.
 spec fn shows_hall_totals(rows: Rows, session: Session, seatings: [Seating]) -> Bool {
   opaque
   rows.size == seatings.size + 2
@@ -196,7 +202,14 @@ spec fn is_totals_row(cells: [Text], session: Session, period: Int, totals: [Siz
   cells.size == totals.size + 2
     and session.periods.get(period) is some(times)
     and cells[0] == "{times}"
-    and (every hall, total in totals { cells[1 + hall] == signed_decimal(total) })
+    and (every hall, total in totals {
+      session.halls.get(hall) is some(room)
+        and if is_open(room, times) {
+          cells[1 + hall] == signed_decimal(total)
+        } else {
+          cells[1 + hall] == "closed"
+        }
+    })
     and cells[1 + totals.size] == signed_decimal(totals.sum())
 }
 

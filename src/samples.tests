@@ -31,13 +31,15 @@ fn span_of(period: Period) -> Span {
 }
 
 // `enrollments` has each student's papers, and `halls` has each hall's desks. `only` has some
-// papers, each with a period that it's limited to.
+// papers, each with a period that it's limited to, and `closed` has some halls, each with a period
+// that it's closed in.
 pub fn session_of(
   enrollments: [List<Size>],
   days: [Int],
   halls: [u32] = [100],
   together: [List<Size>] = [],
   only: [(Size, Size)] = [],
+  closed: [(Size, Size)] = [],
 ) -> Session {
   last_paper = (enrollments + together).flat_map(papers => copy papers).max()
   periods = periods_on(days)
@@ -53,7 +55,11 @@ pub fn session_of(
     }),
     together: copy together,
     periods,
-    halls: List.filled_by(halls.size, at => Hall { name: "H{at}", desks: halls[at] }),
+    halls: List.filled_by(halls.size, at => Hall {
+      name: "H{at}",
+      desks: halls[at],
+      closed: closed.filter(pair => pair.0 == at).map(pair => span_of(periods[pair.1])),
+    }),
   }
 }
 

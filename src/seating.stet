@@ -1,5 +1,5 @@
-// Shares out one period's candidates among the halls.
-import ./session { Hall, Session, candidates }
+// Shares out one period's candidates among the halls that are open.
+import ./session { Hall, Period, Session, candidates, usable_desks }
 import ./timetable { desks_needed, is_sound }
 
 // `in_hall` has how many of the paper's candidates sit in each hall.
@@ -19,7 +19,7 @@ pub fn seat_period(session: Session, period_of: [Size], period: Size) -> Seating
   // Each of this period's papers is seated once, no other is, and every candidate has a desk.
   claim is_permutation(result.papers.map(seats => seats.paper), papers_in(period_of, period))
   claim every seats in result.papers { seats.in_hall.sum() == candidates(session, seats.paper) }
-  claim has_true_totals(result, session.halls)
+  claim has_true_totals(result, session.halls, session.periods[period])
   claim has_papers_of(result, session, period_of, period)
 
   counts = session.candidate_counts()
@@ -37,7 +37,7 @@ pub fn seat_period(session: Session, period_of: [Size], period: Size) -> Seating
   spec unsorted = papers
   largest_first = papers.sorted_by(paper => -counts[paper])
   proof permutation_sum(unsorted, largest_first, paper => counts.get(paper) else 0)
-  seating = seat_papers(largest_first, counts, session.halls)
+  seating = seat_papers(largest_first, counts, session.halls, session.periods[period])
   prove seating.papers.map(seats => seats.paper) == largest_first
   seating
 }
@@ -63,38 +63,39 @@ pub spec fn has_papers_of(
     }
 }
 
-// Each hall's total is what the papers put in it, and no more than its desks.
-pub spec fn has_true_totals(seating: Seating, halls: [Hall]) -> Bool {
+// Each hall's total is what the papers put in it, and no more than its desks, or 0 if it's closed.
+pub spec fn has_true_totals(seating: Seating, halls: [Hall], period: Period) -> Bool {
   seating.hall_totals.size == halls.size
     and (every seats in seating.papers { seats.in_hall.size == halls.size })
     and every hall in 0..halls.size {
-      seating.hall_totals[hall] == seated_in(seating.papers, hall) <= halls[hall].desks
+      seating.hall_totals[hall]
+        == seated_in(seating.papers, hall)
+        <= usable_desks(halls[hall], period)
     }
 }
 
-fn seat_papers(papers: [Size], counts: [Size], halls: [Hall]) -> Seating {
-  proved require papers.sum(paper => counts.get(paper) else 0) <= halls.sum(hall => hall.desks)
+fn seat_papers(papers: [Size], counts: [Size], halls: [Hall], period: Period) -> Seating {
+  proved require papers.sum(paper => counts.get(paper) else 0)
+    <= halls.sum(hall => usable_desks(hall, period))
   claim result.papers.size == papers.size
   claim every at in 0..papers.size {
     result.papers[at].paper == papers[at]
       and counts.get(papers[at]) == result.papers[at].in_hall.sum()
   }
 
-  claim has_true_totals(result, halls)
+  claim has_true_totals(result, halls, period)
 
-  var free: List<Size> = halls.map(hall => Size(hall.desks)), seated = List<Seats>()
+  desks: List<Size> = halls.map(hall => Size(hall.desks_in(period)))
+  var free = copy desks, seated = List<Seats>()
   for at, paper in papers {
     invariant free.size == halls.size and seated.size == at
-    invariant free.sum()
-      == halls.sum(hall => hall.desks) - papers[..at].sum(each => counts.get(each) else 0)
-    invariant every hall in 0..halls.size {
-      free[hall] + seated_in(seated, hall) == halls[hall].desks
-    }
+    invariant free.sum() == desks.sum() - papers[..at].sum(each => counts.get(each) else 0)
+    invariant every hall in 0..halls.size { free[hall] + seated_in(seated, hall) == desks[hall] }
 
     seated.push(Seats { paper, in_hall: take_desks(edit free, counts[paper]) })
   }
 
-  hall_totals = List.filled_by(halls.size, hall => Size(halls[hall].desks - free[hall]))
+  hall_totals = List.filled_by(halls.size, hall => Size(desks[hall] - free[hall]))
   Seating { papers: seated, hall_totals }
 }
 

@@ -29,3 +29,13 @@ test "a period with no papers leaves the halls empty" {
   expect seat_period(session_of([[0]], days: [0, 0], halls: [3, 3]), [0], 1)
     == Seating { papers: [], hall_totals: [0, 0] }
 }
+
+test "a closed hall is passed over, whether a paper is whole or split" {
+  session = session_of([[0], [0], [0], [1]], days: [0, 0], halls: [9, 2, 2], closed: [(0, 0)])
+  expect seat_period(session, [0, 0], 0) == Seating {
+    papers: [Seats { paper: 0, in_hall: [0, 2, 1] }, Seats { paper: 1, in_hall: [0, 0, 1] }],
+    hall_totals: [0, 2, 2],
+  }
+
+  expect seat_period(session, [1, 1], 1).hall_totals == [4, 0, 0]
+}

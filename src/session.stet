@@ -1,13 +1,13 @@
 // An exam session: who takes what, and the periods and halls that there are for it. Papers,
 // students, periods and halls are known by their positions in a Session's lists.
 import time
-import ./limits { Limits }
+import ./limits { Limits, Span, is_clear_of }
 
 pub data Student { name: Text, papers: List<Size> }
   where every i in 0..papers.size { not papers[..i].has(papers[i]) }
 
 pub data Period { date: time.Date, start: time.TimeOfDay, end: time.TimeOfDay }
-pub data Hall { name: Text, desks: u32 }
+pub data Hall { name: Text, desks: u32, closed: List<Span> = [] }
 
 pub data Session {
   papers: List<Text>,
@@ -53,6 +53,38 @@ pub fn Session.desks(self) -> Int {
   claim result == all_desks(self)
 
   @halls.sum(hall => Int(hall.desks))
+}
+
+pub spec fn is_open(hall: Hall, period: Period) -> Bool {
+  every span in hall.closed { is_clear_of(period, span) }
+}
+
+pub fn Hall.is_closed_in(self, period: Period) -> Bool {
+  claim result == not is_open(self, period)
+
+  @closed.any(span => span.overlaps(period))
+}
+
+pub spec fn usable_desks(hall: Hall, period: Period) -> Int {
+  if is_open(hall, period) { hall.desks } else { 0 }
+}
+
+pub fn Hall.desks_in(self, period: Period) -> u32 {
+  claim result == usable_desks(self, period)
+
+  if @is_closed_in(period) { 0 } else { @desks }
+}
+
+pub spec fn open_desks(session: Session, period: Period) -> Int {
+  session.halls.sum(hall => usable_desks(hall, period))
+}
+
+// Returns how many desks the open halls have in each period.
+pub fn Session.desks_by_period(self) -> List<Int> {
+  claim result.size == @periods.size
+  claim every at, period in @periods { result[at] == open_desks(self, period) }
+
+  @periods.map(period => @halls.sum(hall => Int(hall.desks_in(period))))
 }
 
 pub spec fn candidates(session: Session, paper: Int) -> Int { takers(session.students, paper) }

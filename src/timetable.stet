@@ -1,7 +1,7 @@
 // The rules that every timetable has to keep, and the check that it does. A timetable is a list,
 // `period_of`, that gives each paper's period.
 import ./limits { meets_limits }
-import ./session { Session, Student, all_desks, candidates }
+import ./session { Session, Student, candidates, open_desks }
 
 // Every paper has one period, and that period exists.
 pub spec fn is_complete(session: Session, period_of: [Size]) -> Bool {
@@ -25,10 +25,10 @@ pub spec fn desks_needed(session: Session, period_of: [Size], period: Int) -> In
     .sum(paper => if period_of.get(paper) == period { candidates(session, paper) } else { 0 })
 }
 
-// No period needs more desks than exist.
+// No period needs more desks than its open halls have.
 spec fn has_enough_desks(session: Session, period_of: [Size]) -> Bool {
-  every period in 0..session.periods.size {
-    desks_needed(session, period_of, period) <= all_desks(session)
+  every at, period in session.periods {
+    desks_needed(session, period_of, at) <= open_desks(session, period)
   }
 }
 
@@ -78,10 +78,10 @@ pub fn find_breach(session: Session, period_of: [Size]) -> Breach? {
     if not session.limits[paper].allow(session.periods[period]) { return :ruled_out }
   }
 
-  desks = session.desks()
+  desks = session.desks_by_period()
   counts = session.candidate_counts()
   for period in 0..session.periods.size {
-    if count_desks(session, counts, period_of, period) > desks { return :too_few_desks }
+    if count_desks(session, counts, period_of, period) > desks[period] { return :too_few_desks }
   }
 
   none

@@ -21,6 +21,12 @@ test "a period may fill every desk of every hall, and no more" {
   expect find_breach(session_of(enrollments, [0, 0], halls: []), [0, 1, 1]) == :too_few_desks
 }
 
+test "a closed hall's desks don't count, in just the periods that it's closed in" {
+  session = session_of([[0], [0], [1]], days: [0, 0], halls: [1, 2], closed: [(1, 0)])
+  expect find_breach(session, [1, each(0, 1)]) is none
+  expect find_breach(session, [0, 1]) == :too_few_desks
+}
+
 test "every paper of a group has to be in one period" {
   session = session_of([[0], [1], [2]], days: [0, 0], together: [[0, 1, 2]])
   expect find_breach(session, [1, 1, 1]) is none
