@@ -25,12 +25,14 @@ class School:
     """An exam session, with its papers merged into sittings: papers that run at the same time.
 
     `enrollments` has each student's papers, `together` has groups of papers that must run together,
-    `days` has each period's calendar day as a number, and `desks` is the total in all halls.
+    `days` has each period's calendar day as a number, and `desks` has each period's total in the
+    halls that are open. `allowed[paper][period]` says whether a paper may run in a period, and
+    without it any paper may run in any.
     """
 
-    def __init__(self, paper_count, enrollments, together, days, desks):
+    def __init__(self, paper_count, enrollments, together, days, desks, allowed=()):
         self.days = list(days)
-        self.desks = desks
+        self.desks = list(desks)
         self.sitting_of = merge_papers(paper_count, together)
         self.sittings = range(len(set(self.sitting_of)))
         self.periods = range(len(self.days))
@@ -48,6 +50,12 @@ class School:
 
         self.sizes = [len(students) for students in self.candidates]
 
+        # The periods that all of a sitting's papers may run in, and that have enough desks for it.
+        self.suitable = [[p for p in self.periods if self.desks[p] >= size] for size in self.sizes]
+        for paper, is_allowed in enumerate(allowed):
+            sitting = self.sitting_of[paper]
+            self.suitable[sitting] = [p for p in self.suitable[sitting] if is_allowed[p]]
+
     def by_paper(self, period_of_sitting):
         return [period_of_sitting[sitting] for sitting in self.sitting_of]
 
@@ -64,19 +72,20 @@ def merge_papers(paper_count, together):
 
 
 def draft(school):
-    """Returns a timetable with no clash and enough desks, paying no attention to hardship.
+    """Returns a timetable that keeps every rule and limit, paying no attention to hardship.
 
     The sitting with the fewest periods left goes next, in the first period that suits it. If none
     does, it bumps other sittings out of a period, and those wait for another turn.
     """
-    if any(size > school.desks for size in school.sizes) or (school.sittings and not school.periods):
+    if not all(school.suitable):
         raise NoTimetable("a sitting fits in no period")
 
     chance = random.Random(0)
     period_of = [None] * len(school.sittings)
     placed = [set() for _ in school.periods]
-    free_desks = [school.desks] * len(school.periods)
-    blocked = [Counter() for _ in school.sittings]  # Each sitting's rivals, counted by period.
+    free_desks = list(school.desks)
+    # Each sitting's rivals, counted by period. A period that doesn't suit it has one that never leaves.
+    blocked = [Counter(set(school.periods).difference(periods)) for periods in school.suitable]
     times_bumped = [0] * len(school.sittings)
     waiting = set(school.sittings)
 
@@ -125,7 +134,7 @@ def draft(school):
         size = school.sizes[sitting]
         period = next((p for p in school.periods if p not in blocked[sitting] and free_desks[p] >= size), None)
         if period is None:
-            period = min(school.periods, key=lambda p: disruption(sitting, p))
+            period = min(school.suitable[sitting], key=lambda p: disruption(sitting, p))
             for other in in_the_way(sitting, period):
                 bump(other)
         place(sitting, period)
@@ -150,7 +159,7 @@ def improve(school, timetable):
     for paper, period in enumerate(timetable):
         period_of[school.sitting_of[paper]] = period
 
-    free_desks = [school.desks] * len(school.periods)
+    free_desks = list(school.desks)
     exams_on = {day: Counter() for day in days}  # Each day's exams, counted by student.
 
     def place(sitting, period):
@@ -173,7 +182,7 @@ def improve(school, timetable):
             thirds = sum(exams[student] >= 2 for student in school.candidates[sitting])
             return THIRD_IN_A_DAY * thirds + sum(points[period][other] * count for other, count in busy.items())
 
-        free = [p for p in school.periods if p not in busy and free_desks[p] >= school.sizes[sitting]]
+        free = [p for p in school.suitable[sitting] if p not in busy and free_desks[p] >= school.sizes[sitting]]
         return min(free, key=lambda period: (added_hardship(period), period != period_of[sitting]))
 
     for sitting in school.sittings:

@@ -6,7 +6,9 @@ from stet import Request
 
 
 def school_of(request: Request) -> timetabler.School:
-    return timetabler.School(request.paper_count, request.enrollments, request.together, request.days, request.desks)
+    return timetabler.School(
+        request.paper_count, request.enrollments, request.together, request.days, request.desks, request.allowed
+    )
 
 
 def draft(request: Request) -> list[int] | None:

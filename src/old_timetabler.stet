@@ -1,7 +1,8 @@
 // The way in to the school's old Python module, legacy/timetabler.py. old_timetabler.py answers the
 // port. Nothing is proved about the Python, so check every timetable that it returns.
 import glue
-import ./session { Session, all_desks }
+import ./limits { meets_limits }
+import ./session { Session, open_desks }
 
 // A session in the old module's terms.
 pub data Request {
@@ -9,11 +10,12 @@ pub data Request {
   enrollments: List<List<Size>>,
   together: List<List<Size>>,
   days: List<Int>,
-  desks: Int,
+  desks: List<Int>,           // by period
+  allowed: List<List<Bool>>,  // by paper, and then by period
 }
 
 pub port OldTimetabler {
-  // Returns a clash-free timetable, or none if it gave up.
+  // Returns a timetable that keeps the rules, or none if it gave up.
   draft(request: Request) readonly -> List<Size>? fails glue.LibraryError
 
   // Moves one exam at a time, until no such move helps.
@@ -26,7 +28,8 @@ pub fn Request.new(session: Session) -> Request {
     enrollments: session.students.map(student => student.papers),
     together: session.together,
     days: session.periods.map(period => period.day()),
-    desks: session.desks(),
+    desks: session.desks_by_period(),
+    allowed: session.limits.map(limits => session.periods.map(period => limits.allow(period))),
   }
 }
 
@@ -36,5 +39,9 @@ pub spec fn describes(request: Request, session: Session) -> Bool {
     and request.enrollments == session.students.map(student => student.papers)
     and request.together == session.together
     and request.days == session.periods.map(period => Int(period.date.day_number()))
-    and request.desks == all_desks(session)
+    and request.desks == session.periods.map(period => open_desks(session, period))
+    and request.allowed.size == session.limits.size
+    and every paper, limits in session.limits {
+      request.allowed[paper] == session.periods.map(period => meets_limits(limits, period))
+    }
 }

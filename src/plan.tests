@@ -9,6 +9,14 @@ test "Python drafts a timetable, and its single moves spread the exams out" {
   expect plan.single_moves == Scored { period_of: [3, 4, 2], hardship: Hardship {} }
 }
 
+test "the draft and the single moves keep to a paper's periods, and to open halls" {
+  session =
+    session_of([[0, 1]], days: [0, 0, 0, 2, 4], only: [(0, 2), (1, 1), (1, 3)], closed: [(0, 3)])
+  request = Request(session)
+  expect OldTimetabler.draft(request) == some([2, 1])
+  expect OldTimetabler.improve(request, [2, 1]) == [2, 1]
+}
+
 // Each paper conflicts with both others, and so has no free period to move to.
 test "chain swaps reach a timetable that single moves can't" {
   plan =
@@ -55,6 +63,14 @@ test "an old timetable that breaks a rule is refused" {
   expect make_plan(session, tries) fails :bad_old_timetable(:parted)
   OldTimetabler.improve.answer_next([2, 2])
   expect make_plan(session, tries) fails :bad_old_timetable(:incomplete)
+}
+
+test "a draft that breaks a limit is refused" {
+  session = session_of([[0]], days: [0, 1, 2], only: [(0, 0), (0, 1)], closed: [(0, 1)])
+  OldTimetabler.draft.answer_next(some([2]))
+  expect make_plan(session, tries) fails :bad_draft(:ruled_out)
+  OldTimetabler.draft.answer_next(some([1]))
+  expect make_plan(session, tries) fails :bad_draft(:too_few_desks)
 }
 
 test "an exception in the Python is reported" {

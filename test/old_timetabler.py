@@ -13,30 +13,39 @@ from timetabler import NoTimetable, School, draft, improve
 
 
 def small_sessions(count):
-    """Yields the arguments of Schools that are small enough to try every timetable."""
-    chance = random.Random(1)
+    """Yields the arguments of Schools that are small enough to try every timetable.
+
+    Each comes first with no limits, and then with some desks closed and some periods ruled out.
+    """
+    chance, limiter = random.Random(1), random.Random(2)
     for _ in range(count):
         papers = range(chance.randint(3, 6))
         enrollments = [chance.sample(papers, chance.randint(1, 3)) for _ in range(chance.randint(1, 6))]
         together = [chance.sample(papers, 2) for _ in range(chance.randint(0, 2))]
         days = sorted(chance.choices([0, 0, 1, 3], k=chance.randint(2, 4)))
-        yield len(papers), enrollments, together, days, chance.randint(2, 7)
+        desks = chance.randint(2, 7)
+        yield len(papers), enrollments, together, days, [desks] * len(days), [[True] * len(days) for _ in papers]
+
+        open_desks = [limiter.choice([desks, limiter.randint(0, desks)]) for _ in days]
+        allowed = [[limiter.random() < 0.75 for _ in days] for _ in papers]
+        yield len(papers), enrollments, together, days, open_desks, allowed
 
 
 def is_sound(session, timetable):
-    paper_count, enrollments, together, days, desks = session
+    paper_count, enrollments, together, days, desks, allowed = session
     sat = [[timetable[paper] for paper in papers] for papers in enrollments]
     return (
         len(timetable) == paper_count
         and all(0 <= period < len(days) for period in timetable)
         and all(len(set(periods)) == len(periods) for periods in sat)
-        and all(sum(period in periods for periods in sat) <= desks for period in range(len(days)))
+        and all(sum(period in periods for periods in sat) <= desks[period] for period in range(len(days)))
+        and all(allowed[paper][period] for paper, period in enumerate(timetable))
         and all(len({timetable[paper] for paper in group}) == 1 for group in together)
     )
 
 
 def hardship(session, timetable):
-    _, enrollments, _, days, _ = session
+    _, enrollments, _, days, _, _ = session
     total = 0
     for papers in enrollments:
         periods = sorted(timetable[paper] for paper in papers)
@@ -68,15 +77,15 @@ class Drafts(unittest.TestCase):
                 self.assertTrue(is_sound(session, timetable), session)
 
     def test_groups_with_a_paper_in_common_all_run_together(self):
-        self.assertEqual(draft(School(5, [[0, 4]], [[0, 1], [2, 3], [1, 2]], [0, 0], 9)), [0, 0, 0, 0, 1])
+        self.assertEqual(draft(School(5, [[0, 4]], [[0, 1], [2, 3], [1, 2]], [0, 0], [9, 9])), [0, 0, 0, 0, 1])
 
     def test_desks_are_packed_where_first_fit_fails(self):
         sizes = [4, 4, 3, 3, 3, 3]
-        session = (6, [[paper] for paper, size in enumerate(sizes) for _ in range(size)], [], [0, 0], 10)
+        session = (6, [[paper] for paper, size in enumerate(sizes) for _ in range(size)], [], [0, 0], [10, 10], [[True, True]] * 6)
         self.assertTrue(is_sound(session, draft(School(*session))))
 
     def test_no_papers_need_no_periods(self):
-        self.assertEqual(draft(School(0, [], [], [], 0)), [])
+        self.assertEqual(draft(School(0, [], [], [], [])), [])
 
 
 class SingleMoves(unittest.TestCase):
@@ -95,7 +104,7 @@ class SingleMoves(unittest.TestCase):
                     self.assertGreaterEqual(hardship(session, moved), hardship(session, last), session)
 
     def test_three_exams_on_one_day_are_spread_over_the_week(self):
-        school = School(3, [[0, 1, 2]], [], [0, 0, 0, 2, 4], 1)
+        school = School(3, [[0, 1, 2]], [], [0, 0, 0, 2, 4], [1] * 5)
         self.assertEqual(draft(school), [0, 1, 2])
         self.assertEqual(improve(school, [0, 1, 2]), [3, 4, 2])
 

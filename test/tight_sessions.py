@@ -56,7 +56,7 @@ def old_timetables(session):
         [[names.index(paper) for paper in papers] for papers in session.enrollments.values()],
         [[names.index(paper) for paper in group] for group in session.together],
         [date.toordinal() for date, _, _ in session.periods],
-        sum(session.halls.values()),
+        [sum(session.halls.values())] * len(session.periods),
     )
     draft = timetabler.draft(school)
     return dict(zip(names, draft)), dict(zip(names, timetabler.improve(school, draft)))
