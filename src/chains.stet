@@ -21,6 +21,7 @@ pub type Board {
   sittings: Sittings,
   candidates: List<List<Size>>,  // by sitting
   rivals: List<List<Rival>>,     // by sitting
+  suits: List<List<Bool>>,       // by sitting, and then by period
   day_of: List<Size>,            // by period, counting only days that have periods
   pair_points: List<List<Int>>,  // by period, and then by period
 
@@ -43,10 +44,11 @@ pub fn Board.new(session: Session, timetable: [Size]) -> Board {
       sittings.count,
       at => find_rivals(session, sittings, at, candidates[at]),
     ),
+    suits: sittings.suitability(session),
     day_of: session.periods.map(period => days.position(period.day()) else panic("it was added")),
     pair_points: tabulate_pair_points(session.periods),
     period_of: List.filled(sittings.count, 0),
-    free_desks: List.filled(session.periods.size, session.desks()),
+    free_desks: session.desks_by_period(),
     is_busy: List.filled(session.periods.size, List.filled(session.students.size, false)),
     exam_counts: List.filled(days.size, List.filled(session.students.size, 0)),
     is_in_chain: List.filled(sittings.count, false),
@@ -106,25 +108,18 @@ pub fn Board.timetable(self) -> List<Size> {
 }
 
 // Works out the swap that takes a sitting to `target`. Returns none if it's already there, or if
-// either period would run out of desks.
+// the swap would break a limit or leave either period short of desks.
 pub fn Board.propose(edit self, sitting: Size, target: Size) -> Swap? {
   origin = @period_of[sitting]
   if origin == target { return none }
 
   periods = (origin, target)
-  chain = @find_chain(sitting, periods)
-  arriving = chain.sum(member => {
-    if @period_of[member] == origin { @candidates[member].size } else { -@candidates[member].size }
-  })
-
-  if arriving > @free_desks[target] or -arriving > @free_desks[origin] { return none }
-
-  @price_swap(chain, periods)
+  @work_out(@find_chain(sitting, periods), periods)
 }
 
-// Works out the swap of everything in two different periods. It always fits, since every period has
-// the same desks.
-pub fn Board.propose_exchange(self, first: Size, second: Size) -> Swap {
+// Works out the swap of everything in two different periods. Returns none if it would break a
+// limit or leave either period short of desks.
+pub fn Board.propose_exchange(self, first: Size, second: Size) -> Swap? {
   require first != second
 
   var members = List<Size>()
@@ -132,13 +127,31 @@ pub fn Board.propose_exchange(self, first: Size, second: Size) -> Swap {
     if period == first or period == second { members.push(sitting) }
   }
 
-  @price_swap(members, (first, second))
+  @work_out(members, (first, second))
 }
 
 // `members` has to be made up of whole chains.
-fn Board.price_swap(self, take members: List<Size>, periods: (Size, Size)) -> Swap {
+fn Board.work_out(self, take members: List<Size>, periods: (Size, Size)) -> Swap? {
+  if @overfilled(members, periods) is not none or not @may_move(members, periods) { return none }
+
   change = members.sum(member => @price_move(member, opposite(periods, @period_of[member])))
   Swap { members, periods, change }
+}
+
+fn Board.may_move(self, members: [Size], periods: (Size, Size)) -> Bool {
+  members.all(member => @suits[member][opposite(periods, @period_of[member])])
+}
+
+// Returns the period that would run out of desks if these sittings changed sides.
+fn Board.overfilled(self, members: [Size], periods: (Size, Size)) -> Size? {
+  (origin, target) = periods
+  arriving = members.sum(member => {
+    if @period_of[member] == origin { @candidates[member].size } else { -@candidates[member].size }
+  })
+
+  if arriving > @free_desks[target] { return target }
+  if -arriving > @free_desks[origin] { return origin }
+  none
 }
 
 pub fn Board.apply(edit self, swap: Swap) {

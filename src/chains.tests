@@ -1,5 +1,5 @@
 import ./hardship { recount }
-import ./samples { exchanged, random_session, session_of }
+import ./samples { exchanged, random_limited_session, random_session, session_of }
 import ./timetable { find_breach }
 
 test "a chain takes in its rivals' rivals, and leaves other papers alone" {
@@ -15,6 +15,19 @@ test "a swap is refused if either period would run out of desks" {
   session = session_of([[0, 1], [0], [2]], days: [0, 1], halls: [2])
   var board = Board(session, [0, 1, 1])
   expect board.propose(0, 1) is none and board.propose(1, 0) is none
+}
+
+test "a swap or an exchange is refused if any paper in it would break a limit" {
+  session = session_of([[0, 1], [2]], days: [0, 1, 2], only: [(1, 1)])
+  var board = Board(session, [0, 1, 0])
+  expect board.propose(0, 1) is none and board.propose_exchange(0, 1) is none
+  expect board.propose(2, 1) is not none and board.propose_exchange(0, 2) is not none
+}
+
+test "an exchange is refused if a closed hall leaves too few desks" {
+  session = session_of([[0], [1]], days: [0, 1], halls: [1, 1], closed: [(0, 1)])
+  expect Board(session, [0, 0]).propose_exchange(0, 1) is none
+  expect Board(session, [0, 1]).propose_exchange(0, 1) is not none
 }
 
 // The model: papers are linked if they share a student or a group, and all that's linked to `first`
@@ -39,7 +52,7 @@ fn plain_swap(session: Session, period_of: [Size], first: Size, target: Size) ->
 }
 
 test "each swap matches the model, keeps the rules, and is priced as a recount would" (seed: u32) {
-  (session, start) = random_session(seed)
+  (session, start) = each(random_session(seed), random_limited_session(seed))
   var board = Board(session, start)
   expect board.timetable() == start
   for paper in 0..start.size {
@@ -51,7 +64,8 @@ test "each swap matches the model, keeps the rules, and is priced as a recount w
         expect board.timetable() == expected and find_breach(session, expected) is none
         expect swap.change == recount(session, expected).score() - recount(session, before).score()
       } else {
-        expect before[paper] == target or find_breach(session, expected) == :too_few_desks
+        expect before[paper] == target
+          or find_breach(session, expected) is some(:too_few_desks | :ruled_out)
       }
     }
   }
@@ -60,13 +74,17 @@ test "each swap matches the model, keeps the rules, and is priced as a recount w
 test "each exchange matches the model, keeps the rules, and is priced as a recount would" (
   seed: u32,
 ) {
-  (session, start) = random_session(seed)
+  (session, start) = each(random_session(seed), random_limited_session(seed))
   var board = Board(session, start)
   for second in 0..session.periods.size {
     for first in 0..second {
       before = board.timetable()
       expected = exchanged(before, first, second)
-      swap = board.propose_exchange(first, second)
+      swap = board.propose_exchange(first, second) else {
+        expect find_breach(session, expected) is some(:too_few_desks | :ruled_out)
+        continue
+      }
+
       board.apply(swap)
       expect board.timetable() == expected and find_breach(session, expected) is none
       expect swap.change == recount(session, expected).score() - recount(session, before).score()

@@ -1,5 +1,5 @@
 import glue
-import ./samples { random_session, session_of }
+import ./samples { random_limited_session, random_session, session_of }
 
 const tries = 1000
 
@@ -81,7 +81,7 @@ test "an exception in the Python is reported" {
 test "on crowded sessions, the published timetable is sound and no harder than the old" (
   seed: u32,
 ) {
-  (session, _) = random_session(seed)
+  (session, _) = each(random_session(seed), random_limited_session(seed))
   plan = make_plan(session, tries) catch :no_draft { return }  // The draft is allowed to give up.
   expect find_breach(session, plan.published().period_of) is none
   expect plan.published().hardship.score() <= plan.single_moves.hardship.score()

@@ -105,3 +105,29 @@ pub fn random_session(seed: u32) -> (Session, List<Size>) {
 
   (session_of(enrollments, days, halls: [u32(desks), u32(rng.below(4))], together), period_of)
 }
+
+// Returns the same, with some limits and closures that the timetable keeps.
+pub fn random_limited_session(seed: u32) -> (Session, List<Size>) {
+  (plain, period_of) = random_session(seed)
+  var rng = random.new(u64(seed) + 1), limits = copy plain.limits, halls = copy plain.halls
+  for paper, own in period_of {
+    if rng.chance(0.2) { limits[paper].only.push(span_of(plain.periods[own])) }
+    other = rng.below(plain.periods.size)
+    if other != own and rng.chance(0.5) {
+      limits[paper].never_in.push(span_of(plain.periods[other]))
+    }
+  }
+
+  counts = plain.candidate_counts()
+  for at, period in plain.periods {
+    hall = rng.below(2)
+    needed = List
+      .filled_by(counts.size, paper => if period_of[paper] == at { counts[paper] } else { 0 })
+      .sum()
+    if needed <= halls[1 - hall].desks and rng.chance(0.5) {
+      halls[hall].closed.push(span_of(period))
+    }
+  }
+
+  (Session { ..plain, limits, halls }, period_of)
+}

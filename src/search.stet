@@ -4,8 +4,8 @@ import ./chains { Board }
 import ./session { Session }
 
 // Returns a timetable that's no harder than the draft, and that can't be improved by swapping one
-// chain or by exchanging two whole periods. The draft has to be sound. `tries` is how many random
-// swaps to consider on the way.
+// chain or by exchanging two whole periods, within the limits. The draft has to be sound. `tries`
+// is how many random swaps to consider on the way.
 pub fn spread_out(session: Session, draft: [Size], tries: Size) -> List<Size> {
   claim anneal(tries: tries) called
 
@@ -32,8 +32,7 @@ fn descend(edit board: Board) {
 
     for second in 0..board.period_count() {
       for first in 0..second {
-        exchange = board.propose_exchange(first, second)
-        if exchange.change < 0 {
+        if board.propose_exchange(first, second) is some(exchange) and exchange.change < 0 {
           board.apply(exchange)
           has_improved = true
         }

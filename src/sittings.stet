@@ -21,6 +21,27 @@ pub fn Sittings.new(session: Session) -> Sittings {
   Sittings { of_paper, count: numbers.size }
 }
 
+// Returns how many desks each sitting needs.
+fn Sittings.sizes(self, session: Session) -> List<Int> {
+  var sizes = List.filled(@count, 0)
+  for paper, count in session.candidate_counts() { sizes[@of_paper[paper]] += count }
+  sizes
+}
+
+// Returns, by sitting and then by period, whether all of the sitting's papers may run then, and the
+// open halls could hold them.
+pub fn Sittings.suitability(self, session: Session) -> List<List<Bool>> {
+  desks = session.desks_by_period()
+  var suits = @sizes(session).map(size => desks.map(open => size <= open))
+  for paper, limits in session.limits {
+    for at, period in session.periods {
+      if not limits.allow(period) { suits[@of_paper[paper]][at] = false }
+    }
+  }
+
+  suits
+}
+
 // Returns a plain reason why no timetable can exist, for the user to put right. A session with none
 // of these may still be impossible.
 pub fn find_obstacle(session: Session) -> Text? {
@@ -40,9 +61,7 @@ pub fn find_obstacle(session: Session) -> Text? {
     }
   }
 
-  var sizes = List.filled(sittings.count, 0)
-  for paper, count in session.candidate_counts() { sizes[sittings.of_paper[paper]] += count }
-
+  sizes = sittings.sizes(session)
   desks = session.desks()
   if sizes.find_where(size => size > desks) is some(sitting) {
     names = names_in(session, sittings, sitting).join(" with ")

@@ -18,3 +18,15 @@ expect find_obstacle(session_of([[0], [1], [1]], days: [0, 1], halls: [2], toget
 
 expect find_obstacle(session_of([[0], [1], [2]], days: [0, 1], halls: [1]))
   == "the exams need 3 desks in all, and the periods have 2"
+
+test "a period suits a sitting if it suits all of its papers, and has the desks for them all" {
+  session = session_of(
+    [[0], [1], [2]],
+    days: [0, 0, 0],
+    halls: [1, 1],
+    together: [[0, 1]],
+    only: [(1, 0), (1, 1)],
+    closed: [(0, 0)],
+  )
+  expect Sittings(session).suitability(session) == [[false, true, false], [true, true, true]]
+}
