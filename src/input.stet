@@ -1,14 +1,23 @@
 // Reads a Session from the text of its CSV files.
+part input_limits
+
 import csv
 import time
-import ./limits { Limits, instant }
+import ./limits { Edge, Limits, Minutes, Span, instant }
 import ./names { Name, appearance, find_look_alikes, has_no_look_alikes, has_word, looks_blank }
 import ./session { Hall, Period, Session, Student }
 import ./timetable { is_sound }
 
-pub data Files { enrollments: Text, periods: Text, halls: Text, together: Text? = none }
+pub data Files {
+  enrollments: Text,
+  periods: Text,
+  halls: Text,
+  together: Text? = none,
+  when: Text? = none,
+  lengths: Text? = none,
+}
 
-pub type Source = enrollments | periods | halls | together
+pub type Source = enrollments | periods | halls | together | when | lengths
 pub data BadInput { source: Source, message: Text }
 
 data EnrollmentRow { student: Name, paper: Name }
@@ -72,13 +81,20 @@ pub fn read_session(files: Files) -> Session {
 
   // Papers are numbered in order of name, so that the order of the rows doesn't matter.
   papers = Set.of(enrollments.map(row => Text(row.paper)).sorted())
+  together = if files.together is some(text) {
+    read_groups(text, papers)
+  } else {
+    List<List<Size>>()
+  }
+
+  periods = read_periods(files.periods)
   Session {
     papers: papers.keys(),
-    limits: List.filled(papers.size, Limits {}),
     students: group_by_student(enrollments, papers),
-    together: if files.together is some(text) { read_groups(text, papers) } else { [] },
-    periods: read_periods(files.periods),
+    together,
+    periods,
     halls: read_halls(files.halls),
+    limits: read_limits(files, papers, periods),
   }
 }
 
@@ -196,9 +212,7 @@ fn read_groups(text: Str, papers: Set<Text>) -> List<List<Size>> {
       }
     }
 
-    // Skipping a misspelled name would let the real paper run apart from its group.
-    paper = papers.position(row.paper)
-      else fail BadInput { source: :together, message: "nobody is enrolled in {row.paper}" }
+    paper = find_paper(:together, papers, row.paper)
     groups.get_or_insert(row.group, []).push_unique(paper)
   }
 
@@ -210,6 +224,11 @@ fn read_groups(text: Str, papers: Set<Text>) -> List<List<Size>> {
   }
 
   groups.values()
+}
+
+// Skipping a misspelled name would free the real paper from its group or its limits.
+fn find_paper(source: Source, papers: Set<Text>, name: Str) -> Size {
+  papers.position(name) else fail BadInput { source, message: "nobody is enrolled in {name}" }
 }
 
 fn read_periods(text: Str) -> List<Period> {

@@ -1,4 +1,5 @@
 import unicode
+import ./samples { span }
 
 fn valid_files() -> Files {
   Files {
@@ -9,12 +10,23 @@ fn valid_files() -> Files {
   }
 }
 
+// These are apart from the valid files, so that a test of those can change the papers and halls.
+fn limited_files() -> Files {
+  Files {
+    ..valid_files(),
+    when: "paper,rule,from,to\nArt,only,2027-05-10,2027-05-11 11:00\nLatin,never,2027-05-11,2027-05-11\n",
+    lengths: "paper,minutes\nGreek,1440\nLatin,1\nGreek,1440\n",
+  }
+}
+
 fn Files.text_of(self, source: Source) -> Text {
   match source {
     :enrollments => @enrollments
     :periods => @periods
     :halls => @halls
     :together => @together else ""
+    :when => @when else ""
+    :lengths => @lengths else ""
   }
 }
 
@@ -24,6 +36,8 @@ fn Files.with_text(take self, source: Source, text: Str) -> Files {
     :periods => Files { ..self, periods: text }
     :halls => Files { ..self, halls: text }
     :together => Files { ..self, together: text }
+    :when => Files { ..self, when: text }
+    :lengths => Files { ..self, lengths: text }
   }
 }
 
@@ -445,10 +459,10 @@ table Blank | text: Str {
   invisible | "\u{200b}"
 }
 
-// Returns one of the valid files with a column put in. `cell` gives its cell for each line.
+// Returns one of the files with a column put in. `cell` gives its cell for each line.
 fn with_column(source: Source, column: Size, cell: fn(Int) -> Text) -> Text {
   var text = ""
-  for at, line in valid_files().text_of(source).lines() {
+  for at, line in limited_files().text_of(source).lines() {
     var cells = line.split(',').map(old_cell => Text(old_cell))
     cells.insert(min(column, cells.size), cell(at + 1))
     text.add("{cells.join(",")}\n")
@@ -465,7 +479,7 @@ test "in any file, an extra column is ignored only if it has a heading or is who
   column = each(0..=2)
   filled = each(2, 3)
   content = each("Bio", "0", "-")
-  session = read_session(valid_files())
+  session = read_session(limited_files())
   for (top, cell) in [(heading.text, blank.text), ("note", content), (heading.text, content)] {
     text = with_column(source, column, line => if line == 1 {
       top
@@ -479,7 +493,7 @@ test "in any file, an extra column is ignored only if it has a heading or is who
       expect complaint(source, text)
         == "column {column + 1} has no heading, but isn't blank on line {filled}"
     } else {
-      expect read_session(valid_files().with_text(source, text)) == session
+      expect read_session(limited_files().with_text(source, text)) == session
     }
   }
 }
@@ -511,13 +525,64 @@ test "mistakes in periods and halls are refused" {
     == "desks: must be from 0 to 4294967295, on line 2"
 }
 
+test "each row of --when and --lengths goes to its own paper" {
+  expect read_session(limited_files()).limits == [
+    Limits { only: [span("2027-05-10", "2027-05-11 11:00")] },
+    Limits { minutes: 1440 },
+    Limits { never_in: [span("2027-05-11", "2027-05-11")], minutes: 1 },
+  ]
+}
+
+test "a header alone sets no limit" {
+  (source, text) =
+    each((Source.when, "paper,rule,from,to\n,,,\n"), (Source.lengths, "paper,minutes"))
+  expect read_session(valid_files().with_text(source, text)) == read_session(valid_files())
+}
+
+test "mistakes in --when are refused" {
+  malformed = "must be a date or a date and time, such as 2027-05-10 or 2027-05-10 09:00"
+  unknown = "rule: must be one of the allowed values (only, never), on line 2"
+  backward = "the span has to end after it starts, on line 2"
+  for (row, problem) in [
+    ("art,only,2027-05-10,2027-05-10", Text("nobody is enrolled in art")),
+    ("Art,Only,2027-05-10,2027-05-10", unknown),
+    ("Art,never_in,2027-05-10,2027-05-10", unknown),
+    ("paper,rule,from,to", unknown),
+    ("Art,never,10/05/2027,2027-05-10", "from: {malformed}, on line 2"),
+    ("Art,never,2027-05-10,", "to: {malformed}, on line 2"),
+    ("Art,never,2027-05-11,2027-05-10", backward),
+    ("Art,never,2027-05-10 10:00,2027-05-10 10:00", backward),
+    ("Art,never,2027-05-10,2027-05-10 00:00", backward),
+    (
+      "Art,only,2027-05-10 13:00,2027-05-11 09:00",
+      "the span for Art from 2027-05-10 13:00 to 2027-05-11 09:00 overlaps no period",
+    ),
+  ] {
+    expect complaint(:when, "paper,rule,from,to\n{row}\n") == problem
+  }
+}
+
+test "mistakes in --lengths are refused" {
+  for (rows, problem) in [
+    ("Latni,90", "nobody is enrolled in Latni"),
+    ("Art,0", "minutes: must be 1 to 1440, on line 2"),
+    ("Art,1441", "minutes: must be 1 to 1440, on line 2"),
+    ("Art,90.5", "minutes: must be a whole number, on line 2"),
+    ("Art,1:30", "minutes: must be a whole number, on line 2"),
+    ("Art,", "minutes: is empty, but must be a whole number, on line 2"),
+    ("Art,90\nLatin,60\nArt,60", "Art has two lengths, 90 and 60 minutes"),
+  ] {
+    expect complaint(:lengths, "paper,minutes\n{rows}\n") == problem
+  }
+}
+
 test "a damaged file is read or refused, and never causes a panic" (
   source: Source,
   position: u16,
   new_byte: u8?,
 ) {
-  var bytes = valid_files().text_of(source).into_bytes()
+  var bytes = limited_files().text_of(source).into_bytes()
   at = Int(position) % bytes.size
   if new_byte is some(byte) { bytes[at] = byte } else { bytes.truncate(at) }
-  _ = read_session(valid_files().with_text(source, bytes.utf8_lossy())) catch _ { return }
+  _ = read_session(limited_files().with_text(source, bytes.utf8_lossy())) catch _ { return }
 }

@@ -20,6 +20,8 @@ fn Span.end(self) -> Moment {
   if @to.time_of_day is some(at) { @to.date.at(at) } else { @to.date.start_of_day() + 24h }
 }
 
+pub fn Span.ends_after_it_starts(self) -> Bool { @start() < @end() }
+
 pub fn Span.overlaps(self, period: Period) -> Bool {
   @start() < period.date.at(period.end) and period.date.at(period.start) < @end()
 }

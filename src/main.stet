@@ -1,4 +1,4 @@
-// spread-exams ENROLLMENTS PERIODS HALLS [--together FILE]
+// spread-exams ENROLLMENTS PERIODS HALLS [--together FILE] [--when FILE] [--lengths FILE]
 //
 // Reads an exam session from CSV files, and prints its timetable with hall totals.
 import cli
@@ -36,6 +36,8 @@ data Options {
   periods: cli.File,  // a CSV file with the columns date, start and end
   halls: cli.File,  // a CSV file with the columns hall and desks
   together: cli.File?,  // a CSV file of papers that run together, with the columns group and paper
+  when: cli.File?,  // a CSV file of when papers may run, with the columns paper, rule, from and to
+  lengths: cli.File?,  // a CSV file of how long papers are, with the columns paper and minutes
   tries: Size = 500_000,  // how many random swaps to consider; more may find a better timetable
 }
 
@@ -58,17 +60,29 @@ fn read_files(options: Options) -> Files {
       and was_read(options.halls, result.halls)
   }
 
-  claim if succeeds and options.together is some(file) {
-    result.together is some(text) and was_read(file, text)
+  claim if succeeds {
+    was_read_if_given(options.together, result.together)
+      and was_read_if_given(options.when, result.when)
+      and was_read_if_given(options.lengths, result.lengths)
   }
-
-  claim if succeeds and options.together is none { result.together is none }
 
   Files {
     enrollments: io.read_text(options.enrollments.path()),
     periods: io.read_text(options.periods.path()),
     halls: io.read_text(options.halls.path()),
-    together: if options.together is some(file) { io.read_text(file.path()) } else { none },
+    together: read_if_given(options.together),
+    when: read_if_given(options.when),
+    lengths: read_if_given(options.lengths),
+  }
+}
+
+fn read_if_given(given: cli.File?) -> Text? { io.read_text((try given).path()) }
+
+spec fn was_read_if_given(given: cli.File?, contents: Text?) -> Bool {
+  if given is some(file) {
+    contents is some(text) and was_read(file, text)
+  } else {
+    contents is none
   }
 }
 
@@ -77,12 +91,16 @@ spec fn was_read(file: cli.File, text: Str) -> Bool {
 }
 
 fn file_name(options: Options, source: Source) -> Text {
-  match source {
-    :enrollments => "{options.enrollments}"
-    :periods => "{options.periods}"
-    :halls => "{options.halls}"
-    :together => "{options.together else panic("only a file that was given can be wrong")}"
+  file: cli.File? = match source {
+    :enrollments => options.enrollments
+    :periods => options.periods
+    :halls => options.halls
+    :together => options.together
+    :when => options.when
+    :lengths => options.lengths
   }
+
+  "{file else panic("only a file that was given can be wrong")}"
 }
 
 fn explain(problem: PlanError) -> Failure {

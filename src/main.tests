@@ -218,3 +218,64 @@ test "a timetable that can't be written is reported, and the exit code is 3" wit
     expect process.wait_for_exit(1m) == 3
   })
 }
+
+test "a span in the wrong year is refused" with scenarios {
+  with_tool(() => {
+    scenarios.write_file("enrollments", "student,paper\nAnn,Maths\nAnn,French\nBo,Maths\nBo,German")
+    scenarios.write_file(
+      "periods",
+      """
+        date,start,end
+        2027-05-10,09:00,11:00
+        2027-05-10,13:00,14:00
+        2027-05-11,09:00,11:00
+        2027-05-11,13:00,14:00
+        """,
+    )
+    scenarios.write_file("halls", "hall,desks\nMain Hall,5")
+    scenarios.write_file("when", "paper,rule,from,to\nMaths,never,2026-05-10,2026-05-10")
+    expect run_command("enrollments periods halls --when when")
+      == refusal(2, "when: the span for Maths from 2026-05-10 to 2026-05-10 overlaps no period")
+  })
+}
+
+test "--when keeps a paper to its dates, though that adds hardship" with scenarios {
+  with_tool(() => {
+    scenarios.write_file("when", "paper,rule,from,to\nArt,only,2027-05-10 11:00,2027-05-10 12:30")
+    expect run_command("enrollments periods halls --when when").stdout
+      .contains("\n2027-05-10 11:00-12:30  Art ")
+  })
+}
+
+const long_papers: [u8] = embed "../test/long_papers.out"
+
+test "a long paper, and any that run with it, get a period that's long enough" with scenarios {
+  with_tool(() => {
+    scenarios.write_file(
+      "enrollments",
+      """
+        student,paper
+        Ann,Essay
+        Ann,Maths
+        Ann,Spelling
+        Bo,Essay
+        Bo,Oral
+        Cy,Maths
+        """,
+    )
+    scenarios.write_file(
+      "periods",
+      """
+        date,start,end
+        2027-05-10,09:00,10:00
+        2027-05-10,13:00,15:30
+        2027-05-12,09:00,10:30
+        """,
+    )
+    scenarios.write_file("halls", "hall,desks\nMain Hall,4")
+    scenarios.write_file("together", "group,paper\ng0,Maths\ng0,Oral")
+    scenarios.write_file("lengths", "paper,minutes\nEssay,150\nMaths,61\nOral,20")
+    expect run_command("enrollments periods halls --together together --lengths lengths")
+      == CommandResult { stdout: long_papers.utf8_lossy() }
+  })
+}
