@@ -15,9 +15,10 @@ pub data Files {
   together: Text? = none,
   when: Text? = none,
   lengths: Text? = none,
+  closed: Text? = none,
 }
 
-pub type Source = enrollments | periods | halls | together | when | lengths
+pub type Source = enrollments | periods | halls | together | when | lengths | closed
 pub data BadInput { source: Source, message: Text }
 
 data EnrollmentRow { student: Name, paper: Name }
@@ -88,12 +89,15 @@ pub fn read_session(files: Files) -> Session {
   }
 
   periods = read_periods(files.periods)
+  var halls = read_halls(files.halls)
+  if files.closed is some(text) { add_closures(edit halls, text, periods) }
+
   Session {
     papers: papers.keys(),
     students: group_by_student(enrollments, papers),
     together,
     periods,
-    halls: read_halls(files.halls),
+    halls,
     limits: read_limits(files, papers, periods),
   }
 }

@@ -16,6 +16,7 @@ fn limited_files() -> Files {
     ..valid_files(),
     when: "paper,rule,from,to\nArt,only,2027-05-10,2027-05-11 11:00\nLatin,never,2027-05-11,2027-05-11\n",
     lengths: "paper,minutes\nGreek,1440\nLatin,1\nGreek,1440\n",
+    closed: "hall,from,to\nGym,2027-05-10 12:59,2027-05-10\nGym,2027-05-11,2027-06-01\n",
   }
 }
 
@@ -27,6 +28,7 @@ fn Files.text_of(self, source: Source) -> Text {
     :together => @together else ""
     :when => @when else ""
     :lengths => @lengths else ""
+    :closed => @closed else ""
   }
 }
 
@@ -38,6 +40,7 @@ fn Files.with_text(take self, source: Source, text: Str) -> Files {
     :together => Files { ..self, together: text }
     :when => Files { ..self, when: text }
     :lengths => Files { ..self, lengths: text }
+    :closed => Files { ..self, closed: text }
   }
 }
 
@@ -533,9 +536,17 @@ test "each row of --when and --lengths goes to its own paper" {
   ]
 }
 
+test "each row of --closed goes to its own hall" {
+  expect read_session(limited_files()).halls.map(hall => hall.closed)
+    == [[], [span("2027-05-10 12:59", "2027-05-10"), span("2027-05-11", "2027-06-01")]]
+}
+
 test "a header alone sets no limit" {
-  (source, text) =
-    each((Source.when, "paper,rule,from,to\n,,,\n"), (Source.lengths, "paper,minutes"))
+  (source, text) = each(
+    (Source.when, "paper,rule,from,to\n,,,\n"),
+    (Source.lengths, "paper,minutes"),
+    (Source.closed, "hall,from,to\n"),
+  )
   expect read_session(valid_files().with_text(source, text)) == read_session(valid_files())
 }
 
@@ -573,6 +584,23 @@ test "mistakes in --lengths are refused" {
     ("Art,90\nLatin,60\nArt,60", "Art has two lengths, 90 and 60 minutes"),
   ] {
     expect complaint(:lengths, "paper,minutes\n{rows}\n") == problem
+  }
+}
+
+test "mistakes in --closed are refused" {
+  for (row, problem) in [
+    ("gym,2027-05-10,2027-05-10", "gym isn't among the halls"),
+    ("Gym,2027-05-11,2027-05-10", "the span has to end after it starts, on line 2"),
+    (
+      "Gym,2027-05-12,2027-05-12",
+      "the span for Gym from 2027-05-12 to 2027-05-12 overlaps no period",
+    ),
+    (
+      "Gym,,2027-05-10",
+      "from: must be a date or a date and time, such as 2027-05-10 or 2027-05-10 09:00, on line 2",
+    ),
+  ] {
+    expect complaint(:closed, "hall,from,to\n{row}\n") == problem
   }
 }
 

@@ -8,9 +8,13 @@ data WhenRow { paper: Name, rule: Rule, from: Edge, to: Edge }
 
 data LengthRow { paper: Name, minutes: Minutes }
 
+data ClosedRow { hall: Name, from: Edge, to: Edge }
+  where Span { from, to }.ends_after_it_starts(), "the span has to end after it starts"
+
 Rule is csv.Csv { never_in as "never" }
 WhenRow is csv.Csv
 LengthRow is csv.Csv
+ClosedRow is csv.Csv
 
 fn read_limits(files: Files, papers: Set<Text>, periods: [Period]) -> List<Limits> {
   var limits = List.filled(papers.size, Limits {})
@@ -40,6 +44,16 @@ fn add_lengths(edit limits: [Limits], text: Str, papers: Set<Text>) {
     }
 
     limits[paper].minutes = row.minutes
+  }
+}
+
+fn add_closures(edit halls: [Hall], text: Str, periods: [Period]) {
+  for row in read_rows<ClosedRow>(:closed, text) {
+    at = halls.find_where(hall => hall.name == row.hall)
+      else fail BadInput { source: :closed, message: "{row.hall} isn't among the halls" }
+    span = Span { from: row.from, to: row.to }
+    check_span(:closed, row.hall, span, periods)
+    halls[at].closed.push(span)
   }
 }
 

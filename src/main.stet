@@ -1,4 +1,5 @@
 // spread-exams ENROLLMENTS PERIODS HALLS [--together FILE] [--when FILE] [--lengths FILE]
+//   [--closed FILE]
 //
 // Reads an exam session from CSV files, and prints its timetable with hall totals.
 import cli
@@ -38,6 +39,7 @@ data Options {
   together: cli.File?,  // a CSV file of papers that run together, with the columns group and paper
   when: cli.File?,  // a CSV file of when papers may run, with the columns paper, rule, from and to
   lengths: cli.File?,  // a CSV file of how long papers are, with the columns paper and minutes
+  closed: cli.File?,  // a CSV file of when halls are closed, with the columns hall, from and to
   tries: Size = 500_000,  // how many random swaps to consider; more may find a better timetable
 }
 
@@ -64,6 +66,7 @@ fn read_files(options: Options) -> Files {
     was_read_if_given(options.together, result.together)
       and was_read_if_given(options.when, result.when)
       and was_read_if_given(options.lengths, result.lengths)
+      and was_read_if_given(options.closed, result.closed)
   }
 
   Files {
@@ -73,6 +76,7 @@ fn read_files(options: Options) -> Files {
     together: read_if_given(options.together),
     when: read_if_given(options.when),
     lengths: read_if_given(options.lengths),
+    closed: read_if_given(options.closed),
   }
 }
 
@@ -98,6 +102,7 @@ fn file_name(options: Options, source: Source) -> Text {
     :together => options.together
     :when => options.when
     :lengths => options.lengths
+    :closed => options.closed
   }
 
   "{file else panic("only a file that was given can be wrong")}"

@@ -95,7 +95,14 @@ test "a missing or mistaken file is named, and the exit code is 2" with scenario
 test "a mistake is blamed on the file that has it" with scenarios {
   with_tool(() => {
     scenarios.write_file("empty", "")
-    arguments = each("empty periods halls", "enrollments empty halls", "enrollments periods empty")
+    arguments = each(
+      "empty periods halls",
+      "enrollments empty halls",
+      "enrollments periods empty",
+      "enrollments periods halls --when empty",
+      "enrollments periods halls --lengths empty",
+      "enrollments periods halls --closed empty",
+    )
     outcome = run_command(arguments)
     expect outcome.exit_code == 2 and outcome.stdout == ""
     expect outcome.stderr.starts_with("spread-exams: empty: ")
@@ -277,5 +284,164 @@ test "a long paper, and any that run with it, get a period that's long enough" w
     scenarios.write_file("lengths", "paper,minutes\nEssay,150\nMaths,61\nOral,20")
     expect run_command("enrollments periods halls --together together --lengths lengths")
       == CommandResult { stdout: long_papers.utf8_lossy() }
+  })
+}
+
+const fixed_dates: [u8] = embed "../test/fixed_dates.out"
+
+test "papers keep to their dates, and take any that run with them along" with scenarios {
+  with_tool(() => {
+    scenarios.write_file(
+      "enrollments",
+      """
+        student,paper
+        Ann,Maths
+        Ann,French
+        Ann,Art
+        Bo,Maths
+        Bo,German
+        Cy,Maths
+        Cy,French
+        """,
+    )
+    scenarios.write_file(
+      "periods",
+      """
+        date,start,end
+        2027-05-10,09:00,11:00
+        2027-05-10,13:00,14:00
+        2027-05-11,09:00,11:00
+        2027-05-11,13:00,14:00
+        """,
+    )
+    scenarios.write_file("halls", "hall,desks\nMain Hall,5")
+    scenarios.write_file("together", "group,paper\ng0,French\ng0,German")
+    scenarios.write_file(
+      "when",
+      """
+        paper,rule,from,to
+        Maths,only,2027-05-11 09:00,2027-05-11 11:00
+        French,only,2027-05-11,2027-05-11
+        Art,never,2027-05-10 11:00,2027-05-11
+        French,only,2027-05-11,2027-05-11
+        """,
+    )
+    scenarios.write_file("closed", "hall,from,to")
+    expect run_command("enrollments periods halls --together together --when when --closed closed")
+      == CommandResult { stdout: fixed_dates.utf8_lossy() }
+  })
+}
+
+const closed_halls: [u8] = embed "../test/closed_halls.out"
+
+test "nobody is seated in a closed hall, and its total says that it's closed" with scenarios {
+  with_tool(() => {
+    scenarios.write_file(
+      "enrollments",
+      """
+        student,paper
+        Ann,Maths
+        Ann,Art
+        Bo,Maths
+        Bo,Art
+        Cy,Maths
+        Dev,Maths
+        Eve,Maths
+        """,
+    )
+    scenarios.write_file(
+      "periods",
+      """
+        date,start,end
+        2027-05-10,09:00,11:00
+        2027-05-10,13:00,14:00
+        2027-05-11,09:00,11:00
+        """,
+    )
+    scenarios.write_file("halls", "hall,desks\nMain Hall,4\nGym,2")
+    scenarios.write_file(
+      "closed",
+      """
+        hall,from,to
+        Main Hall,2027-05-10 10:59,2027-05-10 13:00
+        Main Hall,2027-05-11,2027-05-11
+        Gym,2027-05-11 08:00,2027-05-11 09:01
+        """,
+    )
+    expect run_command("enrollments periods halls --closed closed")
+      == CommandResult { stdout: closed_halls.utf8_lossy() }
+  })
+}
+
+const all_limits: [u8] = embed "../test/all_limits.out"
+
+test "no limit is bent to spare a student three exams in a day" with scenarios {
+  with_tool(() => {
+    scenarios.write_file(
+      "enrollments",
+      """
+        student,paper
+        Ann,Art
+        Ann,Biology
+        Ann,Chemistry
+        Bo,Chemistry
+        Cy,Chemistry
+        Cy,Biology
+        """,
+    )
+    scenarios.write_file(
+      "periods",
+      """
+        date,start,end
+        2027-05-10,09:00,11:00
+        2027-05-10,12:00,13:00
+        2027-05-10,14:00,15:30
+        2027-05-14,09:00,11:00
+        2027-05-14,12:00,13:00
+        2027-05-14,14:00,15:30
+        """,
+    )
+    scenarios.write_file("halls", "hall,desks\nMain Hall,3\nGym,2")
+    scenarios.write_file(
+      "when",
+      """
+        paper,rule,from,to
+        Art,only,2027-05-10 12:00,2027-05-10 13:00
+        Art,only,2027-05-14,2027-05-14
+        Art,never,2027-05-14 10:00,2027-05-14 14:30
+        Biology,only,2027-05-10,2027-05-14 10:59
+        """,
+    )
+    scenarios.write_file("lengths", "paper,minutes\nBiology,120\nChemistry,90")
+    scenarios.write_file(
+      "closed",
+      """
+        hall,from,to
+        Main Hall,2027-05-14,2027-05-20
+        Main Hall,2027-05-10 08:00,2027-05-10 09:30
+        """,
+    )
+    expect run_command("enrollments periods halls --when when --lengths lengths --closed closed")
+      == CommandResult { stdout: all_limits.utf8_lossy() }
+  })
+}
+
+test "closing a hall that doesn't exist is refused" with scenarios {
+  with_tool(() => {
+    scenarios.write_file("enrollments", "student,paper\nAnn,Maths\nAnn,French\nBo,Maths\nBo,German")
+    scenarios.write_file(
+      "periods",
+      """
+        date,start,end
+        2027-05-10,09:00,11:00
+        2027-05-10,13:00,14:00
+        2027-05-11,09:00,11:00
+        2027-05-11,13:00,14:00
+        """,
+    )
+    scenarios.write_file("halls", "hall,desks\nMain Hall,5\nGym,2")
+    scenarios.write_file("closed", "hall,from,to\nGymnasium,2027-05-10,2027-05-10")
+    expect run_command("enrollments periods halls --closed closed")
+      == refusal(2, "closed: Gymnasium isn't among the halls")
   })
 }
