@@ -8,6 +8,7 @@ import system
 import ./input { Files, Source, read_session }
 import ./plan { PlanError, make_plan }
 import ./report
+import ./session { Session }
 
 // The only timetable that's printed is the plan's, for the session that it was checked against.
 claim before io.write_stdout(page) {
@@ -108,9 +109,11 @@ fn file_name(options: Options, source: Source) -> Text {
   "{file else panic("only a file that was given can be wrong")}"
 }
 
-fn explain(problem: PlanError) -> Failure {
+fn explain(problem: PlanError, session: Session) -> Failure {
   (exit, message): (Exit, Text) = match problem {
     :impossible(reason) => (:no_timetable, "no timetable is possible: {reason}")
+    :no_draft if session.has_limits() =>
+      (:no_timetable, "no timetable was found; try fewer limits, more periods or more desks")
     :no_draft => (:no_timetable, "no timetable was found; try more periods or more desks")
     :bad_draft(breach) => (:fault, "the old timetabler's draft is wrong: {breach.message}")
     :bad_old_timetable(breach) => (:fault, "the old timetabler's result is wrong: {breach.message}")
@@ -128,7 +131,7 @@ fn run(options: Options) {
     fail Failure { exit: :bad_input, message: "{file_name(options, e.source)}: {e.message}" }
   }
 
-  plan = make_plan(session, options.tries) catch problem { fail explain(problem) }
+  plan = make_plan(session, options.tries) catch problem { fail explain(problem, session) }
   io.write_stdout(report.render(session, plan)) catch e {
     fail Failure { exit: :fault, message: "the timetable wasn't all written: {e}" }
   }

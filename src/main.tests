@@ -445,3 +445,73 @@ test "closing a hall that doesn't exist is refused" with scenarios {
       == refusal(2, "closed: Gymnasium isn't among the halls")
   })
 }
+
+test "a group that no period suits is impossible, and its papers are named" with scenarios {
+  with_tool(() => {
+    scenarios.write_file("enrollments", "student,paper\nAnn,Maths\nAnn,French\nBo,Maths\nBo,German")
+    scenarios.write_file(
+      "periods",
+      """
+        date,start,end
+        2027-05-10,09:00,11:00
+        2027-05-10,13:00,14:00
+        2027-05-11,09:00,11:00
+        2027-05-11,13:00,14:00
+        """,
+    )
+    scenarios.write_file("halls", "hall,desks\nMain Hall,5")
+    scenarios.write_file("together", "group,paper\ng0,French\ng0,German")
+    scenarios.write_file(
+      "when",
+      "paper,rule,from,to\nFrench,only,2027-05-10 13:00,2027-05-10 14:00",
+    )
+    scenarios.write_file("lengths", "paper,minutes\nGerman,61")
+    expect run_command(
+      "enrollments periods halls --together together --when when --lengths lengths"
+    )
+      == refusal(
+        1,
+        "no timetable is possible: French with German has no period that's allowed, is long enough and has 2 open desks",
+      )
+  })
+}
+
+test "two papers that need one period are impossible, and their student is named" with scenarios {
+  with_tool(() => {
+    scenarios.write_file("enrollments", "student,paper\nAnn,Maths\nAnn,French\nBo,Maths\nBo,German")
+    scenarios.write_file(
+      "periods",
+      """
+        date,start,end
+        2027-05-10,09:00,11:00
+        2027-05-10,13:00,14:00
+        2027-05-11,09:00,11:00
+        2027-05-11,13:00,14:00
+        """,
+    )
+    scenarios.write_file("halls", "hall,desks\nMain Hall,5")
+    scenarios.write_file(
+      "when",
+      """
+        paper,rule,from,to
+        Maths,only,2027-05-11 09:00,2027-05-11 11:00
+        French,never,2027-05-10,2027-05-10
+        """,
+    )
+    scenarios.write_file("lengths", "paper,minutes\nFrench,90")
+    expect run_command("enrollments periods halls --when when --lengths lengths") == refusal(
+      1,
+      "no timetable is possible: Ann takes both Maths and French, which can each run only in 2027-05-11 09:00-11:00",
+    )
+  })
+}
+
+// Ann's three papers are left with two periods, which isn't one of the reasons that are looked for.
+test "when the draft gives up on the limits, the session isn't called impossible" with scenarios {
+  with_tool(() => {
+    rows = ["Art", "Biology", "French"].map(paper => "{paper},only,2027-05-10,2027-05-10 12:30\n")
+    scenarios.write_file("when", "paper,rule,from,to\n{rows.join("")}")
+    expect run_command("enrollments periods halls --when when")
+      == refusal(1, "no timetable was found; try fewer limits, more periods or more desks")
+  })
+}

@@ -55,6 +55,11 @@ pub fn Session.desks(self) -> Int {
   @halls.sum(hall => Int(hall.desks))
 }
 
+// Returns true if any paper has a limit, or any hall is ever closed.
+pub fn Session.has_limits(self) -> Bool {
+  @limits.any(limits => limits != Limits {}) or @halls.any(hall => not hall.closed.is_empty())
+}
+
 pub spec fn is_open(hall: Hall, period: Period) -> Bool {
   every span in hall.closed { is_clear_of(period, span) }
 }

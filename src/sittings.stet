@@ -46,6 +46,10 @@ pub fn Sittings.suitability(self, session: Session) -> List<List<Bool>> {
 // of these may still be impossible.
 pub fn find_obstacle(session: Session) -> Text? {
   sittings = Sittings(session)
+  if session.has_limits() and find_conflicting_limits(session, sittings) is some(reason) {
+    return reason
+  }
+
   for student in session.students {
     if student.papers.size > session.periods.size {
       return "{student.name} has more papers than there are periods"
@@ -68,8 +72,39 @@ pub fn find_obstacle(session: Session) -> Text? {
     return "{names} needs {sizes[sitting].with_noun("desk", "desks")}, and the halls have {desks}"
   }
 
-  if sizes.sum() > i128(desks) * session.periods.size {
-    return "the exams need {sizes.sum()} desks in all, and the periods have {desks * session.periods.size}"
+  open = session.desks_by_period().sum(count => i128(count))
+  if sizes.sum() > open {
+    return "the exams need {sizes.sum()} desks in all, and the periods have {open}"
+  }
+
+  none
+}
+
+// Looks for a sitting that no period suits, and then for a student who has two exams that only one
+// period does.
+fn find_conflicting_limits(session: Session, sittings: Sittings) -> Text? {
+  suits = sittings.suitability(session)
+  if suits.find_where(periods => not periods.has(true)) is some(sitting) {
+    names = names_in(session, sittings, sitting).join(" with ")
+    desks = sittings.sizes(session)[sitting].with_noun("open desk", "open desks")
+    return "{names} has no period that's allowed, is long enough and has {desks}"
+  }
+
+  sole_period: List<Size?> = suits.map(periods => if periods.count(it_suits => it_suits) == 1 {
+    periods.find(true)
+  } else {
+    none
+  })
+
+  for student in session.students {
+    for at, paper in student.papers {
+      period = sole_period[sittings.of_paper[paper]] else continue
+      if student.papers[..at].first_where(other => sole_period[sittings.of_paper[other]] == period)
+          is some(other) {
+        both = "{session.papers[other]} and {session.papers[paper]}"
+        return "{student.name} takes both {both}, which can each run only in {session.periods[period]}"
+      }
+    }
   }
 
   none
