@@ -31,9 +31,12 @@ class Session:
     together: list  # groups of papers
     periods: list  # (date, start, end), in order of time
     halls: dict  # each hall's desks
+    when: tuple = ()  # (paper, rule, from, to)
+    lengths: tuple = ()  # (paper, minutes)
+    closed: tuple = ()  # (hall, from, to)
 
     def write(self):
-        """Writes the four files in the current folder, and returns the program's arguments."""
+        """Writes the files in the current folder, and returns the program's arguments."""
         tables = {
             "enrollments.csv": [("student", "paper")]
             + [(student, paper) for student, papers in self.enrollments.items() for paper in papers],
@@ -42,14 +45,56 @@ class Session:
             "together.csv": [("group", "paper")]
             + [(at, paper) for at, group in enumerate(self.together) for paper in group],
         }
+        arguments = ["enrollments.csv", "periods.csv", "halls.csv", "--together", "together.csv"]
+        for option, header, rows in [
+            ("when", ("paper", "rule", "from", "to"), self.when),
+            ("lengths", ("paper", "minutes"), self.lengths),
+            ("closed", ("hall", "from", "to"), self.closed),
+        ]:
+            if rows:
+                tables[f"{option}.csv"] = [header, *rows]
+                arguments += [f"--{option}", f"{option}.csv"]
         for name, rows in tables.items():
             with open(name, "w", newline="") as file:
                 csv.writer(file, lineterminator="\n").writerows(rows)
-        return ["enrollments.csv", "periods.csv", "halls.csv", "--together", "together.csv"]
+        return arguments
 
     def run(self, *options):
         command = [os.environ["PROGRAM"], *self.write(), *options]
         return subprocess.run(command, check=True, stdout=subprocess.PIPE, text=True).stdout
+
+    def span(self, period):
+        date, start, end = self.periods[period]
+        return f"{date} {start}", f"{date} {end}"
+
+    def overlaps(self, period, first, last):
+        (start, end), (first, last) = self.span(period), with_times(first, last)
+        return first < end and start < last
+
+    def allows(self, paper, period):
+        start, end = self.span(period)
+        length = datetime.datetime.fromisoformat(end) - datetime.datetime.fromisoformat(start)
+        only = [with_times(*span) for name, rule, *span in self.when if (name, rule) == (paper, "only")]
+        return (
+            (not only or any(first <= start and end <= last for first, last in only))
+            and not any(self.overlaps(period, *span) for name, rule, *span in self.when if (name, rule) == (paper, "never"))
+            and all(length.seconds >= 60 * minutes for name, minutes in self.lengths if name == paper)
+        )
+
+    def open_halls(self, period):
+        closed = {hall for hall, *span in self.closed if self.overlaps(period, *span)}
+        return {hall: desks for hall, desks in self.halls.items() if hall not in closed}
+
+    def keeps_limits(self, period_of):
+        """Returns whether each paper's period is allowed, and each period has enough open desks."""
+        needed = Counter(period_of[paper] for papers in self.enrollments.values() for paper in papers)
+        return all(self.allows(paper, period) for paper, period in period_of.items()) and all(
+            desks <= sum(self.open_halls(period).values()) for period, desks in needed.items()
+        )
+
+    def fixing(self, papers, period_of):
+        """Returns this session with these papers fixed where they are."""
+        return dataclasses.replace(self, when=[*self.when, *((paper, "only", *self.span(period_of[paper])) for paper in papers)])
 
     def burdens(self, period_of):
         """Returns how often each of BURDENS falls on a student."""
@@ -65,13 +110,13 @@ class Session:
         return [thirds, back_to_back, same_day, next_day]
 
     def audit_exchanges(self, period_of):
-        """Checks that exchanging all the papers of two periods never lowers the score."""
+        """Checks that exchanging all the papers of two periods never lowers the score, within the limits."""
         points = score(self.burdens(period_of))
         for first, second in itertools.combinations(range(len(self.periods)), 2):
             moved = {first: second, second: first}
             exchanged = {paper: moved.get(period, period) for paper, period in period_of.items()}
             lower = score(self.burdens(exchanged))
-            assert lower >= points, f"exchanging periods {first} and {second} takes {points} points to {lower}"
+            assert lower >= points or not self.keeps_limits(exchanged), f"exchanging periods {first} and {second} takes {points} points to {lower}"
 
     def audit(self, output):
         """Checks every rule, and returns the printed timetable, and each stage's printed count of each burden."""
@@ -94,17 +139,52 @@ class Session:
             assert len({period_of[paper] for paper in papers}) == len(papers), f"{student} has no clash"
         for group in self.together:
             assert len({period_of[paper] for paper in group}) == 1, f"{group} run together"
+        assert self.keeps_limits(period_of), "no limit is broken"
 
         assert [row[0] for row in hall_totals] == [*labels, "Desks"]
-        for label, *totals in hall_totals[:-1]:
-            expected = [seated[label][hall] for hall in self.halls]
-            assert [int(total) for total in totals] == [*expected, sum(expected)], f"the totals for {label} add up"
-            assert all(seated[label][hall] <= desks for hall, desks in self.halls.items()), f"{label} fits"
+        for period, (label, *totals) in enumerate(hall_totals[:-1]):
+            open_halls = self.open_halls(period)
+            expected = [str(seated[label][hall]) if hall in open_halls else "closed" for hall in self.halls]
+            assert totals == [*expected, str(seated[label].total())], f"the totals for {label} add up"
+            assert all(count <= open_halls.get(hall, 0) for hall, count in seated[label].items()), f"{label} fits"
 
         assert hall_names == ["Period", *self.halls, "All halls"]
         assert [int(desks) for desks in hall_totals[-1][1:]] == [*self.halls.values(), sum(self.halls.values())]
 
         return period_of, audit_hardship(hardship, verdict, self.burdens(period_of))
+
+
+def with_times(first, last):
+    """Returns a span's edges as text that sorts in order of time."""
+    return f"{first} 00:00"[:16], f"{last} 24:00"[:16]
+
+
+def with_limits(session, period_of, seed):
+    """Returns the session with limits of every kind, all of which this timetable keeps."""
+    chance = random.Random(seed)
+
+    def random_span():
+        first, last = sorted(chance.choices(range(len(session.periods)), k=2))
+        last = min(last, first + 3)
+        return session.span(first)[0][: chance.choice([10, 16])], session.span(last)[1][: chance.choice([10, 16])]
+
+    # Some periods are cut to an hour, so that long papers don't fit them.
+    periods = [(date, start, chance.choice([end, end, f"{int(start[:2]) + 1}:00"])) for date, start, end in session.periods]
+    session = dataclasses.replace(session, periods=periods)
+    session = session.fixing([paper for paper in period_of if chance.random() < 0.1], period_of)
+    for paper, period in period_of.items():
+        day = str(periods[period][0])
+        rows = [(paper, "only", day, day)] * (chance.random() < 0.1) + [(paper, "never", *random_span())] * (chance.random() < 0.4)
+        limited = dataclasses.replace(session, when=[*session.when, *rows], lengths=[*session.lengths, (paper, chance.choice([60, 60, 61, 120]))])
+        if limited.allows(paper, period):
+            session = limited
+
+    needed = Counter(period_of[paper] for papers in session.enrollments.values() for paper in papers)
+    for _ in periods:
+        limited = dataclasses.replace(session, closed=[*session.closed, (chance.choice(list(session.halls)), *random_span())])
+        if all(desks <= sum(limited.open_halls(period).values()) for period, desks in needed.items()):
+            session = limited
+    return session
 
 
 def score(counts):

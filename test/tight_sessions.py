@@ -1,8 +1,9 @@
 #!/usr/bin/env python3
 """Runs the built program, $PROGRAM, on small sessions with few desks to spare, and audits each page.
 
-Either timetable can win on these. The old module is also called directly, so that the page is
-compared with the real old timetable, and not just with what the program says it was.
+Each is run as it is, and with limits of every kind. Either timetable can win on these. The old
+module is also called directly, so that the page is compared with the real old timetable, and not just
+with what the program says it was.
 """
 
 import datetime
@@ -29,7 +30,7 @@ def session_of(enrollments, days, halls, together=()):
 
 
 def random_session(seed):
-    """Chooses a timetable, and then students and groups that suit it, and barely enough desks."""
+    """Chooses a timetable, and then students and groups that suit it, and barely enough desks. Returns both."""
     chance = random.Random(seed)
     days = sorted(chance.sample([0, 0, 0, 0, 1, 1, 1, 2, 2, 4, 7], chance.randint(3, 7)))
     period_of = {paper: chance.randrange(len(days)) for paper in "ABCDEFGHI"[: chance.randint(4, 9)]}
@@ -45,18 +46,21 @@ def random_session(seed):
     together = [group for group in together if len(set(group)) > 1]  # A group of one paper is refused.
     desks = max(Counter(period_of[paper] for paper in taken).values()) + chance.randint(0, 1)
     first_hall = chance.randint(0, desks)
-    return session_of(enrollments, days, [first_hall, desks - first_hall], together)
+    session = session_of(enrollments, days, [first_hall, desks - first_hall], together)
+    return session, {paper: period_of[paper] for paper in taken}
 
 
 def old_timetables(session):
     """Returns the old module's draft, and its timetable after single moves."""
     names = sorted({paper for papers in session.enrollments.values() for paper in papers})
+    periods = range(len(session.periods))
     school = timetabler.School(
         len(names),
         [[names.index(paper) for paper in papers] for papers in session.enrollments.values()],
         [[names.index(paper) for paper in group] for group in session.together],
         [date.toordinal() for date, _, _ in session.periods],
-        [sum(session.halls.values())] * len(session.periods),
+        [sum(session.open_halls(period).values()) for period in periods],
+        [[session.allows(name, period) for period in periods] for name in names],
     )
     draft = timetabler.draft(school)
     return dict(zip(names, draft)), dict(zip(names, timetabler.improve(school, draft)))
@@ -80,12 +84,18 @@ def winner(session, *options):
 assert winner(session_of(["DEF", "ACD", "BF", "BEF"], days=[0, 0, 1, 1, 2, 2], halls=[2, 1])) == "old"
 assert winner(session_of(["CE", "CD", "BD", "BCE", "CD", "BCD"], days=[0, 0, 1, 1, 2, 2], halls=[5])) == "old"
 
-winners = Counter()
+winners, limited_winners = Counter(), Counter()
 for seed in range(300):
-    session = random_session(seed)
+    session, timetable = random_session(seed)
+    limited = schools.with_limits(session, timetable, seed)
     try:
-        winners[winner(session, "--tries", "0" if seed % 2 else "1000")] += 1
+        tries = "--tries", "0" if seed % 2 else "1000"
+        winners[winner(session, *tries)] += 1
+        limited_winners[winner(limited, *tries)] += 1
+        if seed % 10 == 0:
+            fixed = session.fixing(timetable, timetable)
+            assert fixed.audit(fixed.run(*tries))[0] == timetable, "fixing every paper gives that timetable"
     except Exception as problem:
-        problem.add_note(f"seed {seed}: {session}")
+        problem.add_note(f"seed {seed}: {session}, or with limits, {limited}")
         raise
-assert set(winners) == {"old", "new", "tie"}, winners
+assert set(winners) == set(limited_winners) == {"old", "new", "tie"}, (winners, limited_winners)
