@@ -5,7 +5,9 @@
 // Swapping that whole chain never causes a clash.
 //
 // When desks are short, there may be no room to swap any one chain. Two periods can still exchange
-// all of their sittings, which swaps every chain between them at once.
+// all of their sittings, which swaps every chain between them at once. Limits often forbid that,
+// and then they can trade just enough chains to make room.
+import random { Rng }
 import ./hardship { Burden, pair_burden }
 import ./session { Period, Session }
 import ./sittings { Sittings }
@@ -18,6 +20,8 @@ pub type Swap { members: List<Size>, periods: (Size, Size), pub readonly change:
 
 // A timetable being worked on, with the counts that let a swap be priced without a full recount.
 pub type Board {
+  pub readonly is_limited: Bool,  // whether any limit rules out a period or closes a desk
+
   sittings: Sittings,
   candidates: List<List<Size>>,  // by sitting
   rivals: List<List<Rival>>,     // by sitting
@@ -37,18 +41,22 @@ pub fn Board.new(session: Session, timetable: [Size]) -> Board {
   sittings = Sittings(session)
   candidates = candidates_by_sitting(session, sittings)
   days = Set.of(session.periods.map(period => period.day()))
+  suits = sittings.suitability(session)
+  desks = session.desks_by_period()
   var board = Board {
+    is_limited: suits.any(periods => periods.has(false))
+      or desks.any(open => open < session.desks()),
     sittings,
     candidates,
     rivals: List.filled_by(
       sittings.count,
       at => find_rivals(session, sittings, at, candidates[at]),
     ),
-    suits: sittings.suitability(session),
+    suits,
     day_of: session.periods.map(period => days.position(period.day()) else panic("it was added")),
     pair_points: tabulate_pair_points(session.periods),
     period_of: List.filled(sittings.count, 0),
-    free_desks: session.desks_by_period(),
+    free_desks: desks,
     is_busy: List.filled(session.periods.size, List.filled(session.students.size, false)),
     exam_counts: List.filled(days.size, List.filled(session.students.size, 0)),
     is_in_chain: List.filled(sittings.count, false),
@@ -122,12 +130,37 @@ pub fn Board.propose(edit self, sitting: Size, target: Size) -> Swap? {
 pub fn Board.propose_exchange(self, first: Size, second: Size) -> Swap? {
   require first != second
 
-  var members = List<Size>()
-  for sitting, period in @period_of {
-    if period == first or period == second { members.push(sitting) }
+  @work_out(@sittings_in((first, second)), (first, second))
+}
+
+// Like `propose`, but while either period would run out of desks, a random chain that has a sitting
+// there is swapped too. Returns none if the chains that may move run out first.
+pub fn Board.propose_trade(edit self, sitting: Size, target: Size, edit rng: Rng) -> Swap? {
+  periods = (@period_of[sitting], target)
+  if periods.0 == target { return none }
+
+  var members = @find_chain(sitting, periods)
+  if not @may_move(members, periods) { return none }
+  if @overfilled(members, periods) is none { return @work_out(members, periods) }
+
+  var untried = @sittings_in(periods).filter(other => not members.has(other))
+  while @overfilled(members, periods) is some(full) {
+    leaving = try rng.choice(untried.filter(other => @period_of[other] == full))
+    chain = @find_chain(leaving, periods)
+    untried.retain(other => not chain.has(other))
+    if @may_move(chain, periods) { members.extend(chain) }
   }
 
-  @work_out(members, (first, second))
+  @work_out(members, periods)
+}
+
+fn Board.sittings_in(self, periods: (Size, Size)) -> List<Size> {
+  var found = List<Size>()
+  for sitting, period in @period_of {
+    if period == periods.0 or period == periods.1 { found.push(sitting) }
+  }
+
+  found
 }
 
 // `members` has to be made up of whole chains.

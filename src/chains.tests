@@ -1,3 +1,4 @@
+import random
 import ./hardship { recount }
 import ./samples { exchanged, random_limited_session, random_session, session_of }
 import ./timetable { find_breach }
@@ -90,4 +91,40 @@ test "each exchange matches the model, keeps the rules, and is priced as a recou
       expect swap.change == recount(session, expected).score() - recount(session, before).score()
     }
   }
+}
+
+// Every desk is taken, and paper 2 is fixed, so only paper 3 can make room for paper 0.
+test "a trade makes room with other chains, and leaves those that can't move" (seed: u32) {
+  session = session_of([[0], [1], [2], [3]], days: [0, 1], halls: [2], only: [(2, 1)])
+  var board = Board(session, [0, 0, 1, 1]), rng = random.new(seed)
+  expect board.propose(0, 1) is none and board.propose_exchange(0, 1) is none
+  expect board.propose_trade(2, 0, edit rng) is none
+  board.apply(board.propose_trade(0, 1, edit rng) else panic("paper 3 can move"))
+  expect board.timetable() == [1, 0, 1, 0]
+}
+
+test "each trade moves its sitting, keeps the rules, and is priced as a recount would" (seed: u32) {
+  (session, start) = random_limited_session(seed)
+  var board = Board(session, start), rng = random.new(seed)
+  for paper in 0..start.size {
+    for target in 0..session.periods.size {
+      before = board.timetable()
+      sitting = board.sittings.of_paper[paper]
+      swap = board.propose_trade(sitting, target, edit rng) else {
+        expect board.propose(sitting, target) is none
+        continue
+      }
+
+      board.apply(swap)
+      after = board.timetable()
+      expect after[paper] == target and find_breach(session, after) is none
+      expect swap.change == recount(session, after).score() - recount(session, before).score()
+    }
+  }
+}
+
+test "a board is limited only if a limit rules something out" {
+  expect not Board(session_of([[0]], days: [0, 1], only: [(0, 0), (0, 1)]), [0]).is_limited
+  expect Board(session_of([[0]], days: [0, 1], only: [(0, 0)]), [0]).is_limited
+  expect Board(session_of([[0]], days: [0, 1], halls: [1, 1], closed: [(0, 0)]), [0]).is_limited
 }

@@ -1,6 +1,6 @@
 // Chooses which chains to swap. The result isn't proved, so its caller checks and recounts it.
-import random
-import ./chains { Board }
+import random { Rng }
+import ./chains { Board, Swap }
 import ./session { Session }
 
 // Returns a timetable that's no harder than the draft, and that can't be improved by swapping one
@@ -46,6 +46,10 @@ fn descend(edit board: Board) {
 const hottest = 0.03
 const coldest = 0.002
 
+// Whole periods can't be exchanged around a fixed paper, so the other papers have to find their way
+// to it by smaller steps, which takes more heat.
+const hottest_with_limits = 0.2
+
 // Gets out of dead ends by simulated annealing: it makes random swaps, even some that add hardship,
 // and fewer of those as it cools. Returns the best timetable that it saw.
 fn anneal(take board: Board, tries: Size) -> List<Size> {
@@ -53,12 +57,14 @@ fn anneal(take board: Board, tries: Size) -> List<Size> {
   if board.sitting_count() == 0 { return best }
 
   var rng = random.new(0)  // The seed is fixed, so that the same files give the same timetable.
-  setback = typical_setback(edit board)
+  setback = typical_setback(edit board, edit rng)
+  heat = if board.is_limited { hottest_with_limits } else { hottest }
   var above_best = 0
   for done in 0..tries {
     sitting = rng.below(board.sitting_count())
-    swap = board.propose(sitting, rng.below(board.period_count())) else continue
-    temperature = setback * hottest * (coldest / hottest).pow(F64(done) / F64(tries))
+    target = rng.below(board.period_count())
+    swap = random_swap(edit board, sitting, target, edit rng) else continue
+    temperature = setback * heat * (coldest / heat).pow(F64(done) / F64(tries))
     if swap.change > 0 and not rng.chance((-F64(swap.change) / temperature).exp()) { continue }
 
     board.apply(swap)
@@ -72,12 +78,22 @@ fn anneal(take board: Board, tries: Size) -> List<Size> {
   best
 }
 
+// With few spare desks, a session that has no limits gets by on exchanges. One that has them
+// trades.
+fn random_swap(edit board: Board, sitting: Size, target: Size, edit rng: Rng) -> Swap? {
+  if board.is_limited {
+    board.propose_trade(sitting, target, edit rng)
+  } else {
+    board.propose(sitting, target)
+  }
+}
+
 // Returns the median of what the swaps that add hardship would add, or 1 if there are none.
-fn typical_setback(edit board: Board) -> F64 {
+fn typical_setback(edit board: Board, edit rng: Rng) -> F64 {
   var setbacks = List<Int>()
   for sitting in 0..board.sitting_count() {
     for target in 0..board.period_count() {
-      if board.propose(sitting, target) is some(swap) and swap.change > 0 {
+      if random_swap(edit board, sitting, target, edit rng) is some(swap) and swap.change > 0 {
         setbacks.push(swap.change)
       }
     }

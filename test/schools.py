@@ -250,5 +250,15 @@ def full_school():
     return Session(enrollments, [], weekday_periods(7), numbered([120, 80]))
 
 
+def school_with_options():
+    """The same, but four of a student's papers are each chosen from a block of four."""
+    chance = random.Random(1)
+    enrollments = {
+        f"S{student}": [f"Y{student % 3}-{at}" + (f"-{chance.randrange(4)}" if at >= 3 else "") for at in range(7)]
+        for student in range(540)
+    }
+    return dataclasses.replace(full_school(), enrollments=enrollments)
+
+
 def university(seed=1):
     return by_course(seed, courses=100, papers_per_course=15, students=30_000, papers_each=6, weekdays=12, halls=[600] * 10)

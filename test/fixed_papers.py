@@ -1,0 +1,35 @@
+#!/usr/bin/env python3
+"""Runs the built program, $PROGRAM, on schools with ten papers fixed where they already were.
+
+The timetable that they came from is still allowed, so any rise in the score is the search's doing.
+Run it by hand for the figures in README.md.
+"""
+
+import dataclasses
+import random
+import sys
+
+sys.dont_write_bytecode = True
+import schools
+
+
+def with_desks(session, desks):
+    return dataclasses.replace(session, halls=schools.numbered([desks]))
+
+
+def run(session):
+    """Returns the published timetable, and its score."""
+    timetable, _ = session.audit(session.run())
+    return timetable, schools.score(session.burdens(timetable))
+
+
+for name, session in {
+    "1,500 students, ample desks": with_desks(schools.school(), 1500),
+    "1,500 students, 90% in use": with_desks(schools.school(), 500),
+    "540 students, ample desks": with_desks(schools.school_with_options(), 540),
+    "540 students, 90% in use": schools.school_with_options(),
+}.items():
+    timetable, points = run(session)
+    scores = [run(session.fixing(random.Random(seed).sample(sorted(timetable), 10), timetable))[1] for seed in range(5)]
+    print(f"{name}: {points} points, and with ten papers fixed, {sorted(scores)}")
+    assert max(scores) <= 1.1 * points, "a few fixed papers don't cripple the search"
