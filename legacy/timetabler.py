@@ -87,6 +87,7 @@ def draft(school):
     # Each sitting's rivals, counted by period. A period that doesn't suit it has one that never leaves.
     blocked = [Counter(set(school.periods).difference(periods)) for periods in school.suitable]
     times_bumped = [0] * len(school.sittings)
+    is_fixed = [len(periods) == 1 for periods in school.suitable]  # If bumped, it could only come back.
     waiting = set(school.sittings)
 
     def place(sitting, period):
@@ -112,7 +113,7 @@ def draft(school):
         rivals = [other for other in placed[period] if other in school.shared[sitting]]
         room = free_desks[period] + sum(school.sizes[rival] for rival in rivals)
         if room < school.sizes[sitting]:
-            others = sorted(placed[period].difference(rivals), key=lambda other: (times_bumped[other], other))
+            others = sorted(placed[period].difference(rivals), key=lambda other: (is_fixed[other], times_bumped[other], other))
             for other in others:
                 rivals.append(other)
                 room += school.sizes[other]
@@ -125,7 +126,8 @@ def draft(school):
 
     def disruption(sitting, period):
         # A sitting gets dearer each time it's bumped, so that two can't bump each other forever.
-        return sum(1 + times_bumped[other] for other in in_the_way(sitting, period)), chance.random()
+        bumped = in_the_way(sitting, period)
+        return any(is_fixed[other] for other in bumped), sum(1 + times_bumped[other] for other in bumped), chance.random()
 
     for _ in range(PLACEMENTS_PER_SITTING * len(school.sittings)):
         if not waiting:

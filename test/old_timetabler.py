@@ -84,6 +84,17 @@ class Drafts(unittest.TestCase):
         session = (6, [[paper] for paper, size in enumerate(sizes) for _ in range(size)], [], [0, 0], [10, 10], [[True, True]] * 6)
         self.assertTrue(is_sound(session, draft(School(*session))))
 
+    def test_blocks_of_options_are_fitted_around_fixed_papers(self):
+        """Each period has to take one whole block, and some of the blocks' papers are fixed."""
+        periods, papers = range(15), range(60)
+        for seed in range(20):
+            chance = random.Random(seed)
+            enrollments = [[block + 15 * chance.randrange(4) for block in chance.sample(periods, 5)] for _ in range(1500)]
+            shares = [chance.choice([0, 0.8, 0.8, 1, 1, 1, 1, 1]) for _ in papers]
+            allowed = [[period == paper % 15 or chance.random() < shares[paper] for period in periods] for paper in papers]
+            session = (60, enrollments, [], list(periods), [1500] * 15, allowed)
+            self.assertTrue(is_sound(session, draft(School(*session))), seed)
+
     def test_no_papers_need_no_periods(self):
         self.assertEqual(draft(School(0, [], [], [], [])), [])
 
