@@ -1,5 +1,5 @@
 #!/usr/bin/env python3
-"""Runs the built program, $PROGRAM, on 30,000 students and 1,500 papers, and audits what it publishes."""
+"""Runs the built program, $PROGRAM, on 30,000 students and 1,500 papers, with and without limits, and audits each page."""
 
 import sys
 
@@ -10,3 +10,6 @@ session = schools.university()
 timetable, stages = session.audit(session.run())
 draft, single_moves, chain_swaps = map(schools.score, stages)
 assert schools.score(session.burdens(timetable)) == chain_swaps < single_moves < draft
+
+limited = schools.with_limits(session, timetable, seed=1)
+limited.audit(limited.run())
