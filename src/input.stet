@@ -3,10 +3,12 @@ part input_limits
 
 import csv
 import time
-import ./limits { Edge, Limits, Minutes, Span, instant }
+import ./limits {
+  Edge, Limits, Minutes, Span, instant, is_clear_of, is_within, lasts, meets_limits,
+}
 import ./names { Name, appearance, find_look_alikes, has_no_look_alikes, has_word, looks_blank }
-import ./session { Hall, Period, Session, Student }
-import ./timetable { is_sound }
+import ./session { Hall, Period, Session, Student, usable_desks }
+import ./timetable { is_complete, is_sound }
 
 pub data Files {
   enrollments: Text,
@@ -68,6 +70,8 @@ pub fn read_session(files: Files) -> Session {
     csv.decode<HallRow>(files.halls, ',', trimmed) returns rows and has_halls(result.halls, rows)
   }
 
+  claim if succeeds { has_limits_of(files, result.limits, result.papers) }
+  claim if succeeds { has_closures_of(files, result.halls) }
   claim if succeeds and files.together is none { result.together.is_empty() }
   claim if succeeds { result.papers.all_distinct(name => appearance(name)) }
   claim if succeeds { never_overlap(result.periods) }
@@ -265,10 +269,17 @@ fn read_halls(text: Str) -> List<Hall> {
     csv.decode<HallRow>(text, ',', trimmed) returns rows and has_halls(result, rows)
   }
 
+  claim if succeeds {
+    every hall in result { hall.closed.is_empty() }
+  }
+
   listed = read_rows<HallRow>(:halls, text)
   check_spellings(:halls, listed.map(row => Text(row.hall)))
   var halls = List<Hall>(), seen = Set<Text>()
-  for row in listed {
+  for at, row in listed {
+    invariant has_halls(halls, listed[..at])
+    invariant every hall in halls { seen.has(hall.name) }
+
     if not seen.add(row.hall) {
       fail BadInput { source: :halls, message: "{row.hall} is listed twice" }
     }
@@ -312,6 +323,15 @@ pub proof fn sound_timetables_suit_the_files(files: Files, session: Session, per
         }
       }
     }
+  }
+
+  names_find_their_periods(session, period_of)
+}
+
+proof fn names_find_their_periods(session: Session, period_of: [Size]) {
+  require session.papers.all_distinct(name => appearance(name)) and is_complete(session, period_of)
+  claim every paper, name in session.papers {
+    period_named(session, period_of, name) == session.periods[period_of[paper]]
   }
 }
 
@@ -381,7 +401,8 @@ spec fn has_periods(periods: [Period], rows: [PeriodRow]) -> Bool {
 
 // No hall is there twice, or is a total, since desks would then count twice.
 spec fn has_halls(halls: [Hall], rows: [HallRow]) -> Bool {
-  halls == rows.map(row => Hall { name: row.hall, desks: row.desks })
+  halls.size == rows.size
+    and (every at, row in rows { halls[at].name == row.hall and halls[at].desks == row.desks })
     and halls.all_distinct(hall => appearance(hall.name))
     and every hall in halls { not is_total(hall.name) }
 }
