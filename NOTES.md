@@ -43,10 +43,12 @@ None.
 - An option that's given twice is refused, so all the groups go in one `--together` file.
 - In each period the largest paper is seated first, in the first open hall that holds it whole. If no hall does, it fills the open halls' free desks in order.
 - A span's `from` and `to` are each a date, or a date and a time with one space between them. A date alone is its day's start in `from`, and its day's end in `to`. A period that only touches a span's edge doesn't overlap it.
+- A span's time may have seconds, as a period's may. `24:00` is refused, so give the date alone for a day's end.
+- Limits that rule out no period and close no desk leave the timetable as it is without them. Any others can change all of it, even if it already kept them.
 - A paper with `only` rows needs a period that's wholly within one of those spans. Two that meet aren't joined into one. Its period may overlap none of its `never` spans, whatever its `only` rows say.
 - A paper that has a length needs a period at least that long. Papers that run together need one period that suits them all.
 - A hall is closed for the whole of each period that overlaps any of its spans. Its hall total then reads `closed`, and the Desks row still has all of its desks.
 - Fixing every paper as in a valid timetable gives that timetable, and a few fixed papers mustn't cripple the search.
-- No timetable is possible if a paper, with any that run with it, has no period that's allowed, long enough and has enough open desks. The message names those papers. Nor is one possible if two papers that share a student each have just one such period, and it's the same one. The message names both, and the student.
+- No timetable is possible if a paper, with any that run with it, has no period that's allowed, long enough and has enough open desks. The message names those papers. Nor is one possible if two papers that share a student each have just one such period, and it's the same one. The message names both, and the student. Only the first reason that's found is given.
 - In the files of limits, a repeated row counts once and a header alone is fine. These are refused: a paper that nobody takes, a hall that isn't among the halls, a rule that isn't exactly `only` or `never`, a blank or malformed date or time, a span that doesn't end after it starts or that overlaps no period, minutes that aren't a whole number from 1 to 1440, and two different lengths for one paper.
 - If the Python fails or returns a timetable that breaks a rule, nothing is published, since there's no old score to beat.

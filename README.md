@@ -2,7 +2,7 @@
 
 `spread-exams` prints an exam timetable that spaces out each student's papers.
 
-The school's old Python module, legacy/timetabler.py, drafts a clash-free timetable and then moves one exam at a time. This command starts from the same draft, but swaps whole chains of conflicting papers between two periods. It also exchanges all the papers of two periods, which works even when there are too few spare desks to swap a chain. It recounts hardship student by student for both timetables, and publishes the better one with hall totals.
+The school's old Python module, legacy/timetabler.py, drafts a clash-free timetable and then moves one exam at a time. This command starts from the same draft, but swaps whole chains of conflicting papers between two periods. It also exchanges all the papers of two periods, which works even when there are too few spare desks to swap a chain. It recounts hardship student by student for both timetables, and publishes the better one with hall totals. Papers can be limited to certain dates or to long enough periods, and halls can be closed.
 
 ## Running it
 
@@ -31,12 +31,32 @@ The inputs are CSV files in UTF-8, with a header row.
 | PERIODS | `date,start,end` | a period, as in `2027-05-10,09:00,10:30` |
 | HALLS | `hall,desks` | a hall, in the order that you'd like them used |
 | `--together` (optional) | `group,paper` | a paper that must run with the others in its group |
+| `--when` (optional) | `paper,rule,from,to` | a span that a paper may `only` or `never` run in, as in `Art,never,2027-05-10 11:00,2027-05-11` |
+| `--lengths` (optional) | `paper,minutes` | how long a period a paper needs, from 1 to 1440 minutes |
+| `--closed` (optional) | `hall,from,to` | a span in which a hall is closed |
+
+`from` and `to` are each a date, or a date and time. A date alone means its day's start in `from`, and its day's end in `to`. A paper with `only` rows gets a period that's wholly within one of them, and no paper's period overlaps one of its `never` rows. A hall is closed for the whole of each period that overlaps one of its rows, and its total then reads `closed`. Touching a span's edge isn't overlapping it. Every stage keeps these limits, whatever that costs in hardship. A span that overlaps no period is refused, since it's usually a mistyped date.
 
 Some files are refused because they would mislead: a hall with the word "total" or "totals" in its name, a group with only one paper, two numbers in a column such as `007` and `7`, a header that's repeated among the enrollments, or a cell under a blank heading. NOTES.md has the exact rules. Nothing else is guessed at, so **typos, the word "ditto" and a paper under some other heading are read as written**. A misspelled student is another student, `ditto` is a name, and a column such as `paper2` is ignored.
 
-`--tries N` sets how many random swaps are considered, 500,000 by default. In our trials a school of 1,500 students took 3 seconds. A university of 30,000 students and 1,500 papers took 10 seconds, or over a minute when it was squeezed into six days.
+`--tries N` sets how many random swaps are considered, 500,000 by default. In our trials a school of 1,500 students took 3 seconds. A university of 30,000 students and 1,500 papers took 10 seconds, or over a minute when it was squeezed into six days. With ten of its papers fixed, it took 15 seconds.
 
-It exits with 1 if it found no timetable, with 2 for a mistake in the arguments or files, and with 3 if the Python went wrong or the output couldn't be written. A large session that has no timetable can take two minutes to give up.
+It exits with 1 if it found no timetable, with 2 for a mistake in the arguments or files, and with 3 if the Python went wrong or the output couldn't be written. A large session that has no timetable can take two minutes to give up. "No timetable is possible" comes with a reason, while "no timetable was found" only means that the search gave up.
+
+## What fixing papers costs
+
+A fixed paper stops its period from being exchanged with another. So when there are limits, the search also trades several chains at once, to make room where desks are short.
+
+test/fixed_papers.py takes a school's published timetable, fixes ten random papers where they already were, and runs it again. These are the scores for five such choices.
+
+| School | Desks | Nothing fixed | Ten papers fixed | Change |
+|-|-|-:|-:|-:|
+| 1,500 students, 100 papers | ample | 19,457 | 19,303 to 19,490 | -0.8% to +0.2% |
+| | 90% in use | 23,902 | 23,801 to 24,119 | -0.4% to +0.9% |
+| 540 students, 57 papers | ample | 2,700 | 2,700 | none |
+| | 90% in use | 2,700 | 2,700 | none |
+
+Among 13 other made-up schools the worst rise was 6%, and for the university it was 4%.
 
 ## How sure it is
 
@@ -46,28 +66,31 @@ Neither the Python nor the chain search is proved, so **their timetables are che
 - The plan is made from the files that the command line names, and the search is given the `--tries` that it asks for.
 - The session has every enrollment, group, period and hall in those rows, and no others. No student, paper or hall is in it twice, even under two spellings that look alike, and no two periods overlap.
 - Every group in the file has at least two different papers, and no hall has a name that's recognized as a total.
-- So in a timetable that passes the check, two papers that are listed for one student never overlap by the clock, and two that are listed for one group are in the same period.
+- Each paper has the spans and the length that `--when` and `--lengths` give it, each hall has the spans that `--closed` gives it, and none has any others.
+- So in a timetable that passes the check, two papers that are listed for one student never overlap by the clock, two that are listed for one group are in the same period, and no paper is in a period that its `--when` rows or its length rule out. A hall's desks don't count in a period that overlaps one of its `--closed` rows.
 
 **Proved, from the session to the plan:**
-- The check passes exactly the timetables in which every paper has one of the periods, no student has two exams at once, no period needs more desks than exist, and papers that must run together do. A timetable that hasn't passed it is never printed.
+- The check passes exactly the timetables in which every paper has one of the periods, no student has two exams at once, no period needs more desks than its open halls have, papers that must run together do, and each paper's period meets its limits. A timetable that hasn't passed it is never printed.
 - For the draft and for both timetables, the recount's score and its count of each burden are as they're defined at the end of src/hardship.stet.
-- The request that's sent to the Python has all of the session's enrollments, groups, days and desks, and both stages start from the draft that it returned.
+- The request that's sent to the Python has all of the session's enrollments, groups and days, each period's open desks and each paper's allowed periods, and both stages start from the draft that it returned.
 - The published timetable has the lower total of the two, so never a higher one than the timetable that the Python returned.
-- Each of a period's papers is seated once, every candidate has a desk, and each hall's total is what was seated there and no more than its desks.
+- Each of a period's papers is seated once, every candidate has a desk, nobody is seated in a closed hall, and each hall's total is what was seated there and no more than its desks.
 
 **Proved, of the page.** This stops at the text of each cell, before the columns are lined up.
 - Every paper is listed, with its period in the published timetable and its number of candidates, and no row says otherwise.
-- Each hall total is what the published timetable's seating puts in that hall in that period, and no more than the hall's desks. Each period's row ends with their sum.
+- Each hall total is what the published timetable's seating puts in that hall in that period, and no more than the hall's desks. It reads `closed` instead just when the hall is closed. Each period's row ends with their sum.
 - Each count and total in the hardship table is true of the timetable that its column names.
 - The last line names the timetable that was published, and the points that it says were saved are the difference between the two scores.
 
 **Only tested:**
 - Turning a file's text into rows, accepting valid files, and refusing stray quotes. Generated files with awkward names are compared with a plain model.
+- Reading a span's dates and times, and refusing a malformed one, an unknown rule, or a span that doesn't end after it starts or overlaps no period.
 - Which spellings look alike, including numbers with leading zeros, and which halls' names are totals. NOTES.md has the rules.
 - Refusing a header that's repeated among the enrollments, and a cell under a blank heading.
-- Handing the request on to the old module, in src/old_timetabler.py. On 300 small, tight sessions, a script compares the page with that module's own answer. The old timetable wins some of those, the new one wins others, and the rest are ties.
+- Handing the request on to the old module, in src/old_timetabler.py. On 300 small, tight sessions, each with and without limits, a script compares the page with that module's own answer. The old timetable wins some of those, the new one wins others, and the rest are ties.
 - Copying the seating into the page's Halls column, the Desks row, how labels, dates and times are written, the "Points each" column, and lining up the columns. Scripts audit the printed page for those sessions, a school and a university, with a recount of their own.
 - That the Python finds a draft. It's a heuristic, and on a very tight session it may give up though a timetable exists.
-- That chain swaps keep the rules and lower the score, and that the search makes use of its tries. They needn't find the best timetable there is.
-- That no single chain swap, and no exchange of two whole periods, would improve the chain swaps' timetable. Both are compared with a plain model and a full recount on generated sessions, and a script tries every exchange for a school that fills 90% of its desks.
-- The reasons given for an impossible session, the exit codes, and which hall a paper gets.
+- That fixing every paper as in a valid timetable gives that timetable, and that a few fixed papers cost little.
+- That chain swaps and trades keep the rules and lower the score, and that the search makes use of its tries. They needn't find the best timetable there is.
+- That no single chain swap, and no exchange of two whole periods, would improve the chain swaps' timetable within the limits. Both are compared with a plain model and a full recount on generated sessions, and a script tries every exchange for a school that fills 90% of its desks.
+- The reasons given for an impossible session, that a session with a timetable is never called one, the exit codes, and which hall a paper gets.
