@@ -56,7 +56,7 @@ test/fixed_papers.py takes a school's published timetable, fixes ten random pape
 | 540 students, 57 papers | ample | 2,700 | 2,700 | none |
 | | 90% in use | 2,700 | 2,700 | none |
 
-Among 13 other made-up schools the worst rise was 6%, and for the university it was 4%.
+Among 17 other made-up schools, with 8 or 32 choices each, the average rise was at most 3%, and for the university it was up to 4%. The search can still be unlucky where every period is needed for a whole year's papers: in two such schools, the worst of 32 choices cost 18% and 61%.
 
 ## How sure it is
 
