@@ -1,6 +1,7 @@
 // Small sessions for the other tests.
 import random
 import time
+import ./extra_time { Allowance, Percent }
 import ./limits { Edge, Limits, Span }
 import ./session { Hall, Period, Session, Student }
 
@@ -32,7 +33,7 @@ fn span_of(period: Period) -> Span {
 
 // `enrollments` has each student's papers, and `halls` has each hall's desks. `only` has some
 // papers, each with a period that it's limited to, and `closed` has some halls, each with a period
-// that it's closed in.
+// that it's closed in. `extra` has some students, each with their extra time.
 pub fn session_of(
   enrollments: [List<Size>],
   days: [Int],
@@ -40,6 +41,7 @@ pub fn session_of(
   together: [List<Size>] = [],
   only: [(Size, Size)] = [],
   closed: [(Size, Size)] = [],
+  extra: [(Size, Percent)] = [],
 ) -> Session {
   last_paper = (enrollments + together).flat_map(papers => copy papers).max()
   periods = periods_on(days)
@@ -60,6 +62,7 @@ pub fn session_of(
       desks: halls[at],
       closed: closed.filter(pair => pair.0 == at).map(pair => span_of(periods[pair.1])),
     }),
+    extra: extra.map(((student, percent)) => Allowance { student, percent }),
   }
 }
 

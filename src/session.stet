@@ -1,6 +1,7 @@
 // An exam session: who takes what, and the periods and halls that there are for it. Papers,
 // students, periods and halls are known by their positions in a Session's lists.
 import time
+import ./extra_time { Allowance }
 import ./limits { Limits, Span, is_clear_of }
 
 pub data Student { name: Text, papers: List<Size> }
@@ -16,6 +17,7 @@ pub data Session {
   together: List<List<Size>>,  // Each group's papers must run in one period.
   periods: List<Period>,
   halls: List<Hall>,
+  extra: List<Allowance> = [],  // in the order that the students were first listed
 }
   where limits.size == papers.size,
     every student in students {
@@ -24,6 +26,7 @@ pub data Session {
     every group in together {
       every paper in group { paper < papers.size }
     },
+    every allowance in extra { allowance.student < students.size },
     every i in 1..periods.size { periods[i - 1].is_over_by(periods[i]) }
 
 pub fn Period.is_over_by(self, next: Period) -> Bool {

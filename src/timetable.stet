@@ -1,5 +1,6 @@
 // The rules that every timetable has to keep, and the check that it does. A timetable is a list,
 // `period_of`, that gives each paper's period.
+import ./extra_time { find_overlap, has_no_overlap }
 import ./limits { meets_limits }
 import ./session { Session, Student, candidates, open_desks }
 
@@ -56,6 +57,7 @@ pub spec fn is_sound(session: Session, period_of: [Size]) -> Bool {
     and has_enough_desks(session, period_of)
     and keeps_together(session, period_of)
     and keeps_limits(session, period_of)
+    and has_no_overlap(session, period_of)
 }
 
 pub table Breach | message: LogLine {
@@ -64,6 +66,7 @@ pub table Breach | message: LogLine {
   too_few_desks  | "a period needs more desks than exist"
   parted         | "papers that must run together are apart"
   ruled_out      | "a paper is in a period that its dates or its length rule out"
+  overlap        | "a student's extra time runs into their next exam"
 }
 
 // Returns a rule that the timetable breaks, or none if it keeps them all.
@@ -84,6 +87,7 @@ pub fn find_breach(session: Session, period_of: [Size]) -> Breach? {
     if count_desks(session, counts, period_of, period) > desks[period] { return :too_few_desks }
   }
 
+  if find_overlap(session, period_of) is not none { return :overlap }
   none
 }
 

@@ -39,6 +39,12 @@ test "every paper has to be in a period that its limits allow" {
   expect find_breach(session, [0, 1]) == :ruled_out
 }
 
+test "extra time may run into the next period, but not into the student's own exam there" {
+  session = session_of([[0, 1], [0, 2]], days: [0, 0, 0], extra: [(0, 50)])
+  expect find_breach(session, [0, 2, 1]) is none
+  expect find_breach(session, [0, 1, 2]) == :overlap
+}
+
 test "a session with nothing in it is sound" {
   expect find_breach(session_of([], days: [], halls: []), []) is none
 }
