@@ -8,6 +8,7 @@
 // all of their sittings, which swaps every chain between them at once. Limits often forbid that,
 // and then they can trade just enough chains to make room.
 import random { Rng }
+import ./extra_time { Overrun, list_overruns }
 import ./hardship { Burden, pair_burden }
 import ./session { Period, Session }
 import ./sittings { Sittings }
@@ -20,14 +21,16 @@ pub type Swap { members: List<Size>, periods: (Size, Size), pub readonly change:
 
 // A timetable being worked on, with the counts that let a swap be priced without a full recount.
 pub type Board {
-  pub readonly is_limited: Bool,  // whether any limit rules out a period or closes a desk
+  // Whether any limit rules out a period or closes a desk, or there's extra time to keep clear of.
+  pub readonly is_limited: Bool,
 
   sittings: Sittings,
-  candidates: List<List<Size>>,  // by sitting
-  rivals: List<List<Rival>>,     // by sitting
-  suits: List<List<Bool>>,       // by sitting, and then by period
-  day_of: List<Size>,            // by period, counting only days that have periods
-  pair_points: List<List<Int>>,  // by period, and then by period
+  candidates: List<List<Size>>,   // by sitting
+  rivals: List<List<Rival>>,      // by sitting
+  suits: List<List<Bool>>,        // by sitting, and then by period
+  overruns: List<List<Overrun>>,  // by sitting, for either of the two papers
+  day_of: List<Size>,             // by period, counting only days that have periods
+  pair_points: List<List<Int>>,   // by period, and then by period
 
   period_of: List<Size>,          // by sitting
   free_desks: List<Int>,          // by period
@@ -43,9 +46,11 @@ pub fn Board.new(session: Session, timetable: [Size]) -> Board {
   days = Set.of(session.periods.map(period => period.day()))
   suits = sittings.suitability(session)
   desks = session.desks_by_period()
+  overruns = overruns_by_sitting(session, sittings)
   var board = Board {
     is_limited: suits.any(periods => periods.has(false))
-      or desks.any(open => open < session.desks()),
+      or desks.any(open => open < session.desks())
+      or not session.extra.is_empty(),
     sittings,
     candidates,
     rivals: List.filled_by(
@@ -53,6 +58,7 @@ pub fn Board.new(session: Session, timetable: [Size]) -> Board {
       at => find_rivals(session, sittings, at, candidates[at]),
     ),
     suits,
+    overruns,
     day_of: session.periods.map(period => days.position(period.day()) else panic("it was added")),
     pair_points: tabulate_pair_points(session.periods),
     period_of: List.filled(sittings.count, 0),
@@ -74,6 +80,15 @@ fn candidates_by_sitting(session: Session, sittings: Sittings) -> List<List<Size
   }
 
   candidates
+}
+
+fn overruns_by_sitting(session: Session, sittings: Sittings) -> List<List<Overrun>> {
+  var overruns = List.filled(sittings.count, List<Overrun>())
+  for overrun in list_overruns(session) {
+    for paper in [overrun.paper, overrun.next] { overruns[sittings.of_paper[paper]].push(overrun) }
+  }
+
+  overruns
 }
 
 fn find_rivals(
@@ -116,7 +131,8 @@ pub fn Board.timetable(self) -> List<Size> {
 }
 
 // Works out the swap that takes a sitting to `target`. Returns none if it's already there, or if
-// the swap would break a limit or leave either period short of desks.
+// the swap would break a limit, leave either period short of desks, or run someone's extra time
+// into their next exam.
 pub fn Board.propose(edit self, sitting: Size, target: Size) -> Swap? {
   origin = @period_of[sitting]
   if origin == target { return none }
@@ -126,7 +142,7 @@ pub fn Board.propose(edit self, sitting: Size, target: Size) -> Swap? {
 }
 
 // Works out the swap of everything in two different periods. Returns none if it would break a
-// limit or leave either period short of desks.
+// rule, as `propose` does.
 pub fn Board.propose_exchange(self, first: Size, second: Size) -> Swap? {
   require first != second
 
@@ -172,7 +188,21 @@ fn Board.work_out(self, take members: List<Size>, periods: (Size, Size)) -> Swap
 }
 
 fn Board.may_move(self, members: [Size], periods: (Size, Size)) -> Bool {
-  members.all(member => @suits[member][opposite(periods, @period_of[member])])
+  members.all(member => {
+    @suits[member][opposite(periods, @period_of[member])] and not @would_overrun(member, periods)
+  })
+}
+
+// An overrun's papers are rivals, so if both are in these periods, they change sides together.
+fn Board.would_overrun(self, member: Size, periods: (Size, Size)) -> Bool {
+  @overruns[member].any(overrun => {
+    overrun.forbids(@period_after(overrun.paper, periods), @period_after(overrun.next, periods))
+  })
+}
+
+fn Board.period_after(self, paper: Size, periods: (Size, Size)) -> Size {
+  period = @period_of[@sittings.of_paper[paper]]
+  if period == periods.0 or period == periods.1 { opposite(periods, period) } else { period }
 }
 
 // Returns the period that would run out of desks if these sittings changed sides.

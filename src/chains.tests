@@ -1,6 +1,8 @@
 import random
 import ./hardship { recount }
-import ./samples { exchanged, random_limited_session, random_session, session_of }
+import ./samples {
+  exchanged, random_extra_session, random_limited_session, random_session, session_of,
+}
 import ./timetable { find_breach }
 
 test "a chain takes in its rivals' rivals, and leaves other papers alone" {
@@ -31,6 +33,14 @@ test "an exchange is refused if a closed hall leaves too few desks" {
   expect Board(session, [0, 1]).propose_exchange(0, 1) is not none
 }
 
+test "a swap or an exchange is refused if extra time would run into a student's next exam" {
+  session = session_of([[0, 1]], days: [0, 0, 0, 1], extra: [(0, 50)])
+  var board = Board(session, [0, 2])
+  expect board.propose(0, 1) is none and board.propose(1, 1) is none
+  expect board.propose_exchange(0, 1) is none
+  expect board.propose(0, 2) is not none and board.propose_exchange(0, 3) is not none
+}
+
 // The model: papers are linked if they share a student or a group, and all that's linked to `first`
 // within the two periods changes sides.
 fn plain_swap(session: Session, period_of: [Size], first: Size, target: Size) -> List<Size> {
@@ -53,7 +63,8 @@ fn plain_swap(session: Session, period_of: [Size], first: Size, target: Size) ->
 }
 
 test "each swap matches the model, keeps the rules, and is priced as a recount would" (seed: u32) {
-  (session, start) = each(random_session(seed), random_limited_session(seed))
+  (session, start) =
+    each(random_session(seed), random_limited_session(seed), random_extra_session(seed))
   var board = Board(session, start)
   expect board.timetable() == start
   for paper in 0..start.size {
@@ -66,7 +77,7 @@ test "each swap matches the model, keeps the rules, and is priced as a recount w
         expect swap.change == recount(session, expected).score() - recount(session, before).score()
       } else {
         expect before[paper] == target
-          or find_breach(session, expected) is some(:too_few_desks | :ruled_out)
+          or find_breach(session, expected) is some(:too_few_desks | :ruled_out | :overlap)
       }
     }
   }
@@ -75,14 +86,15 @@ test "each swap matches the model, keeps the rules, and is priced as a recount w
 test "each exchange matches the model, keeps the rules, and is priced as a recount would" (
   seed: u32,
 ) {
-  (session, start) = each(random_session(seed), random_limited_session(seed))
+  (session, start) =
+    each(random_session(seed), random_limited_session(seed), random_extra_session(seed))
   var board = Board(session, start)
   for second in 0..session.periods.size {
     for first in 0..second {
       before = board.timetable()
       expected = exchanged(before, first, second)
       swap = board.propose_exchange(first, second) else {
-        expect find_breach(session, expected) is some(:too_few_desks | :ruled_out)
+        expect find_breach(session, expected) is some(:too_few_desks | :ruled_out | :overlap)
         continue
       }
 
@@ -104,7 +116,7 @@ test "a trade makes room with other chains, and leaves those that can't move" (s
 }
 
 test "each trade moves its sitting, keeps the rules, and is priced as a recount would" (seed: u32) {
-  (session, start) = random_limited_session(seed)
+  (session, start) = each(random_limited_session(seed), random_extra_session(seed))
   var board = Board(session, start), rng = random.new(seed)
   for paper in 0..start.size {
     for target in 0..session.periods.size {

@@ -54,6 +54,42 @@ pub fn find_overlap(session: Session, period_of: [Size]) -> Overlap? {
   none
 }
 
+// Two papers that a student with extra time takes. If `paper` is in period p, then `next` can't be
+// in any period after p up to `reach[p]`, which is the last to start before that student finishes.
+pub data Overrun { paper: Size, next: Size, reach: List<Size> }
+
+pub fn Overrun.forbids(self, at: Size, next_at: Size) -> Bool { at < next_at <= @reach[at] }
+
+// Returns what a search has to avoid, for no student's extra time to run into their next exam.
+pub fn list_overruns(session: Session) -> List<Overrun> {
+  var longest = Map<(Size, Size), Percent>()
+  for allowance in session.extra {
+    papers = session.students[allowance.student].papers
+    for paper in papers {
+      for next in papers {
+        if next == paper { continue }
+        edit percent = longest.get_or_insert((paper, next), allowance.percent)
+        percent = max(percent, allowance.percent)
+      }
+    }
+  }
+
+  longest.map((pair, percent) => Overrun {
+    paper: pair.0,
+    next: pair.1,
+    reach: List.filled_by(session.periods.size, at => last_reached(session, pair.0, percent, at)),
+  })
+}
+
+fn last_reached(session: Session, paper: Size, percent: Percent, at: Size) -> Size {
+  var last = at
+  while last + 1 < session.periods.size and runs_into(session, paper, percent, at, last + 1) {
+    last += 1
+  }
+
+  last
+}
+
 // What extra time means, in milliseconds. The claims use this, so it shares no arithmetic with the
 // code above.
 

@@ -1,4 +1,5 @@
-import ./samples { periods_on, session_of }
+import random
+import ./samples { periods_on, random_extra_session, session_of }
 
 test "the extra time is rounded up to a whole minute" {
   (minutes, percent, total) =
@@ -24,4 +25,16 @@ test "a short paper's extra time can fit where its period's wouldn't" {
   session = session_of([[0, 1]], days: [0, 0], extra: [(0, 100)])
   short = Session { ..session, limits: [Limits { minutes: 60 }, Limits {}] }
   expect find_overlap(short, [0, 1]) is none and find_overlap(short, [1, 0]) is not none
+}
+
+test "the overruns forbid just the timetables that have an overlap" (seed: u32) {
+  (session, _) = random_extra_session(seed)
+  overruns = list_overruns(session)
+  var rng = random.new(seed)
+  for _ in 0..20 {
+    period_of: List<Size> = session.papers.map(_ => rng.below(session.periods.size))
+    expect overruns.any(
+      overrun => overrun.forbids(period_of[overrun.paper], period_of[overrun.next])
+    ) == (find_overlap(session, period_of) is not none)
+  }
 }

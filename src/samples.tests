@@ -1,7 +1,7 @@
 // Small sessions for the other tests.
 import random
 import time
-import ./extra_time { Allowance, Percent }
+import ./extra_time { Allowance, Percent, find_overlap }
 import ./limits { Edge, Limits, Span }
 import ./session { Hall, Period, Session, Student }
 
@@ -133,4 +133,26 @@ pub fn random_limited_session(seed: u32) -> (Session, List<Size>) {
   }
 
   (Session { ..plain, limits, halls }, period_of)
+}
+
+// Returns the same, with lengths for some papers and extra time that the timetable leaves room for.
+// Periods are of all lengths, so that extra time can run through a short one and into the next.
+pub fn random_extra_session(seed: u32) -> (Session, List<Size>) {
+  (plain, period_of) = random_session(seed)
+  var rng = random.new(u64(seed) + 2), periods = List<Period>(), start = plain.periods[0].start
+  for period in plain.periods {
+    end = start.plus(10m * rng.between(1, 10))
+    periods.push(Period { date: period.date, start, end })
+    start = end.plus(10m * rng.below(3))
+  }
+
+  limits = plain.limits.map(own => if rng.chance(0.3) { Limits { minutes: 10 } } else { own })
+  var session = Session { ..plain, periods, limits }
+  for student in reverse 0..plain.students.size {
+    extra = session.extra + [Allowance { student, percent: rng.between(1, 100) }]
+    longer = Session { ..session, extra }
+    if find_overlap(longer, period_of) is none { session = longer }
+  }
+
+  (session, period_of)
 }

@@ -1,12 +1,15 @@
 import ./hardship { recount }
-import ./samples { exchanged, random_limited_session, random_session, session_of }
+import ./samples {
+  exchanged, random_extra_session, random_limited_session, random_session, session_of,
+}
 import ./timetable { find_breach }
 
 test "the result is sound, no harder than the draft, and no swap improves it" (
   seed: u32,
   tries: u8,
 ) {
-  (session, draft) = each(random_session(seed), random_limited_session(seed))
+  (session, draft) =
+    each(random_session(seed), random_limited_session(seed), random_extra_session(seed))
   spread = spread_out(session, draft, tries)
   expect find_breach(session, spread) is none
   expect recount(session, spread).score() <= recount(session, draft).score()
@@ -23,7 +26,8 @@ test "no exchange of two whole periods lowers the result's score, by a full reco
   seed: u32,
   tries: u8,
 ) {
-  (session, draft) = each(random_session(seed), random_limited_session(seed))
+  (session, draft) =
+    each(random_session(seed), random_limited_session(seed), random_extra_session(seed))
   spread = spread_out(session, draft, each(0, Size(tries)))
   score = recount(session, spread).score()
   for second in 0..session.periods.size {
