@@ -27,10 +27,11 @@ class School:
     `enrollments` has each student's papers, `together` has groups of papers that must run together,
     `days` has each period's calendar day as a number, and `desks` has each period's total in the
     halls that are open. `allowed[paper][period]` says whether a paper may run in a period, and
-    without it any paper may run in any.
+    without it any paper may run in any. Each of `overruns` is (paper, next, reach), for a student
+    with extra time: if `paper` is in period p, `next` can't be in any after p up to `reach[p]`.
     """
 
-    def __init__(self, paper_count, enrollments, together, days, desks, allowed=()):
+    def __init__(self, paper_count, enrollments, together, days, desks, allowed=(), overruns=()):
         self.days = list(days)
         self.desks = list(desks)
         self.sitting_of = merge_papers(paper_count, together)
@@ -55,6 +56,21 @@ class School:
         for paper, is_allowed in enumerate(allowed):
             sitting = self.sitting_of[paper]
             self.suitable[sitting] = [p for p in self.suitable[sitting] if is_allowed[p]]
+
+        # reach[a][b][p] is the last period that extra time keeps sitting b out of, if sitting a is in p.
+        self.reach = [{} for _ in self.sittings]
+        for paper, following, reach in overruns:
+            first, second = self.sitting_of[paper], self.sitting_of[following]
+            self.reach[first][second] = list(map(max, reach, self.reach[first].get(second, self.periods)))
+            self.reach[second].setdefault(first, self.periods)
+
+    def overlap(self, sitting, period, rival, other):
+        """Returns whether extra time in either sitting would run into the other. `rival` is one of reach[sitting]."""
+        return period < other <= self.reach[sitting][rival][period] or other < period <= self.reach[rival][sitting][other]
+
+    def too_close(self, sitting, period):
+        """Returns each (rival, period) that extra time rules out while this sitting is in this period."""
+        return [(rival, p) for rival in self.reach[sitting] for p in self.periods if self.overlap(sitting, period, rival, p)]
 
     def by_paper(self, period_of_sitting):
         return [period_of_sitting[sitting] for sitting in self.sitting_of]
@@ -97,6 +113,8 @@ def draft(school):
         free_desks[period] -= school.sizes[sitting]
         for rival in school.shared[sitting]:
             blocked[rival][period] += 1
+        for rival, other in school.too_close(sitting, period):
+            blocked[rival][other] += 1
 
     def bump(sitting):
         period = period_of[sitting]
@@ -108,6 +126,10 @@ def draft(school):
             blocked[rival][period] -= 1
             if not blocked[rival][period]:
                 del blocked[rival][period]
+        for rival, other in school.too_close(sitting, period):
+            blocked[rival][other] -= 1
+            if not blocked[rival][other]:
+                del blocked[rival][other]
 
     def in_the_way(sitting, period):
         rivals = [other for other in placed[period] if other in school.shared[sitting]]
@@ -119,6 +141,9 @@ def draft(school):
                 room += school.sizes[other]
                 if room >= school.sizes[sitting]:
                     break
+        for rival in school.reach[sitting]:
+            if rival not in waiting and school.overlap(sitting, period, rival, period_of[rival]):
+                rivals.append(rival)
         return rivals
 
     def urgency(sitting):
@@ -185,6 +210,8 @@ def improve(school, timetable):
             return THIRD_IN_A_DAY * thirds + sum(points[period][other] * count for other, count in busy.items())
 
         free = [p for p in school.suitable[sitting] if p not in busy and free_desks[p] >= school.sizes[sitting]]
+        for rival in school.reach[sitting]:
+            free = [p for p in free if not school.overlap(sitting, p, rival, period_of[rival])]
         return min(free, key=lambda period: (added_hardship(period), period != period_of[sitting]))
 
     for sitting in school.sittings:

@@ -6,8 +6,9 @@ from stet import Request
 
 
 def school_of(request: Request) -> timetabler.School:
+    overruns = [(overrun.paper, overrun.next, overrun.reach) for overrun in request.overruns]
     return timetabler.School(
-        request.paper_count, request.enrollments, request.together, request.days, request.desks, request.allowed
+        request.paper_count, request.enrollments, request.together, request.days, request.desks, request.allowed, overruns
     )
 
 

@@ -1,6 +1,7 @@
 // The way in to the school's old Python module, legacy/timetabler.py. old_timetabler.py answers the
 // port. Nothing is proved about the Python, so check every timetable that it returns.
 import glue
+import ./extra_time { Overrun, list_overruns }
 import ./limits { meets_limits }
 import ./session { Session, open_desks }
 
@@ -12,6 +13,7 @@ pub data Request {
   days: List<Int>,
   desks: List<Int>,           // by period
   allowed: List<List<Bool>>,  // by paper, and then by period
+  overruns: List<Overrun>,
 }
 
 pub port OldTimetabler {
@@ -30,6 +32,7 @@ pub fn Request.new(session: Session) -> Request {
     days: session.periods.map(period => period.day()),
     desks: session.desks_by_period(),
     allowed: session.limits.map(limits => session.periods.map(period => limits.allow(period))),
+    overruns: list_overruns(session),
   }
 }
 

@@ -17,6 +17,17 @@ test "the draft and the single moves keep to a paper's periods, and to open hall
   expect OldTimetabler.improve(request, [2, 1]) == [2, 1]
 }
 
+test "the draft and the single moves leave room for extra time" {
+  session = session_of([[0, 1]], days: [0, 0, 0], extra: [(0, 50)])
+  expect OldTimetabler.draft(Request(session)) == some([0, 2])
+
+  // Without extra time, the second student's papers would be moved apart at the first one's cost.
+  crowded = session_of([[0, 1], [1, 2], [1, 2]], days: [0, 0, 0, 0], only: [(0, 0), (2, 3)])
+  expect OldTimetabler.improve(Request(crowded), [0, 2, 3]) == [0, 1, 3]
+  expect OldTimetabler.improve(Request(Session { ..crowded, extra: session.extra }), [0, 2, 3])
+    == [0, 2, 3]
+}
+
 // Each paper conflicts with both others, and so has no free period to move to.
 test "chain swaps reach a timetable that single moves can't" {
   plan =

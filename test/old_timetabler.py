@@ -15,24 +15,33 @@ from timetabler import NoTimetable, School, draft, improve
 def small_sessions(count):
     """Yields the arguments of Schools that are small enough to try every timetable.
 
-    Each comes first with no limits, and then with some desks closed and some periods ruled out.
+    Each comes first with no limits, then with some desks closed and some periods ruled out, and then
+    with extra time.
     """
-    chance, limiter = random.Random(1), random.Random(2)
+    chance, limiter, stretcher = random.Random(1), random.Random(2), random.Random(3)
     for _ in range(count):
         papers = range(chance.randint(3, 6))
         enrollments = [chance.sample(papers, chance.randint(1, 3)) for _ in range(chance.randint(1, 6))]
         together = [chance.sample(papers, 2) for _ in range(chance.randint(0, 2))]
         days = sorted(chance.choices([0, 0, 1, 3], k=chance.randint(2, 4)))
         desks = chance.randint(2, 7)
-        yield len(papers), enrollments, together, days, [desks] * len(days), [[True] * len(days) for _ in papers]
+        yield len(papers), enrollments, together, days, [desks] * len(days), [[True] * len(days) for _ in papers], []
 
         open_desks = [limiter.choice([desks, limiter.randint(0, desks)]) for _ in days]
         allowed = [[limiter.random() < 0.75 for _ in days] for _ in papers]
-        yield len(papers), enrollments, together, days, open_desks, allowed
+        yield len(papers), enrollments, together, days, open_desks, allowed, []
+
+        overruns = [
+            (*pair, [min(period + stretcher.choice([0, 0, 1, 2]), len(days) - 1) for period in range(len(days))])
+            for taken in enrollments
+            for pair in itertools.permutations(taken, 2)
+            if stretcher.random() < 0.5
+        ]
+        yield len(papers), enrollments, together, days, [desks] * len(days), [[True] * len(days) for _ in papers], overruns
 
 
 def is_sound(session, timetable):
-    paper_count, enrollments, together, days, desks, allowed = session
+    paper_count, enrollments, together, days, desks, allowed, overruns = session
     sat = [[timetable[paper] for paper in papers] for papers in enrollments]
     return (
         len(timetable) == paper_count
@@ -41,11 +50,12 @@ def is_sound(session, timetable):
         and all(sum(period in periods for periods in sat) <= desks[period] for period in range(len(days)))
         and all(allowed[paper][period] for paper, period in enumerate(timetable))
         and all(len({timetable[paper] for paper in group}) == 1 for group in together)
+        and not any(timetable[paper] < timetable[following] <= reach[timetable[paper]] for paper, following, reach in overruns)
     )
 
 
 def hardship(session, timetable):
-    _, enrollments, _, days, _, _ = session
+    _, enrollments, _, days, *_ = session
     total = 0
     for papers in enrollments:
         periods = sorted(timetable[paper] for paper in papers)
@@ -81,7 +91,7 @@ class Drafts(unittest.TestCase):
 
     def test_desks_are_packed_where_first_fit_fails(self):
         sizes = [4, 4, 3, 3, 3, 3]
-        session = (6, [[paper] for paper, size in enumerate(sizes) for _ in range(size)], [], [0, 0], [10, 10], [[True, True]] * 6)
+        session = (6, [[paper] for paper, size in enumerate(sizes) for _ in range(size)], [], [0, 0], [10, 10], [[True, True]] * 6, [])
         self.assertTrue(is_sound(session, draft(School(*session))))
 
     def test_blocks_of_options_are_fitted_around_fixed_papers(self):
@@ -92,7 +102,7 @@ class Drafts(unittest.TestCase):
             enrollments = [[block + 15 * chance.randrange(4) for block in chance.sample(periods, 5)] for _ in range(1500)]
             shares = [chance.choice([0, 0.8, 0.8, 1, 1, 1, 1, 1]) for _ in papers]
             allowed = [[period == paper % 15 or chance.random() < shares[paper] for period in periods] for paper in papers]
-            session = (60, enrollments, [], list(periods), [1500] * 15, allowed)
+            session = (60, enrollments, [], list(periods), [1500] * 15, allowed, [])
             self.assertTrue(is_sound(session, draft(School(*session))), seed)
 
     def test_no_papers_need_no_periods(self):
