@@ -115,6 +115,15 @@ fn explain(problem: PlanError, session: Session) -> Failure {
     :no_draft if session.has_limits() =>
       (:no_timetable, "no timetable was found; try fewer limits, more periods or more desks")
     :no_draft => (:no_timetable, "no timetable was found; try more periods or more desks")
+    :no_room_for_extra_time(overlap) => {
+      whose = "{session.students[overlap.student].name}'s in {session.papers[overlap.paper]}"
+      example = "as {whose} would into {session.papers[overlap.next]}"
+      rule = "nobody's extra time runs into their next exam"
+      (
+        :no_timetable,
+        "no timetable was found in which {rule}, {example}; try longer breaks or more periods",
+      )
+    }
     :bad_draft(breach) => (:fault, "the old timetabler's draft is wrong: {breach.message}")
     :bad_old_timetable(breach) => (:fault, "the old timetabler's result is wrong: {breach.message}")
     :python_failed(reason) => (:fault, "the old timetabler failed: {reason}")

@@ -2,18 +2,24 @@
 // chooses which to publish.
 import glue
 import tasks
+import ./extra_time { Overlap, find_overlap, has_no_overlap }
 import ./hardship { Burden, Hardship, recount, total_count, total_hardship }
 import ./old_timetabler { OldTimetabler, Request, describes }
 import ./search { spread_out }
 import ./session { Session }
 import ./sittings { find_obstacle }
-import ./timetable { Breach, find_breach, is_sound }
+import ./timetable { Breach, find_breach, is_sound, is_sound_by_periods }
 
 pub data Scored { period_of: List<Size>, hardship: Hardship }
 
 // The timetable keeps the rules, and its score and its count of each burden are true.
 pub spec fn is_checked(session: Session, scored: Scored) -> Bool {
-  is_sound(session, scored.period_of)
+  is_sound(session, scored.period_of) and is_counted(session, scored)
+}
+
+// The same, but leaving extra time aside.
+spec fn is_counted(session: Session, scored: Scored) -> Bool {
+  is_sound_by_periods(session, scored.period_of)
     and scored.hardship.score() == total_hardship(session, scored.period_of)
     and every burden: Burden {
       scored.hardship.count(burden) == total_count(session, scored.period_of, burden)
@@ -22,16 +28,19 @@ pub spec fn is_checked(session: Session, scored: Scored) -> Bool {
 
 pub data Plan { draft: Scored, single_moves: Scored, chain_swaps: Scored }
 
-// The page shows the hardship of all three timetables, and not just the published one's.
+// The page shows the hardship of all three timetables, and not just the published one's. Only
+// that one has to leave room for extra time.
 pub spec fn is_all_checked(session: Session, plan: Plan) -> Bool {
-  is_checked(session, plan.draft)
-    and is_checked(session, plan.single_moves)
-    and is_checked(session, plan.chain_swaps)
+  is_checked(session, plan.published())
+    and is_counted(session, plan.draft)
+    and is_counted(session, plan.single_moves)
+    and is_counted(session, plan.chain_swaps)
 }
 
 pub type PlanError =
   | impossible(Text)
   | no_draft
+  | no_room_for_extra_time(Overlap)
   | bad_draft(Breach)
   | bad_old_timetable(Breach)
   | python_failed(Text)
@@ -45,9 +54,37 @@ pub fn Plan.published(self) -> read Scored {
   if @is_improved() { @chain_swaps } else { @single_moves }
 }
 
+// Extra time changes the plan only if it would otherwise give a student two exams at once.
 pub fn make_plan(session: Session, tries: Size) -> Plan {
-  claim if succeeds { is_checked(session, result.published()) }
   claim if succeeds { is_all_checked(session, result) }
+
+  // It's the plan for no extra time if that has no overlap, and otherwise the one that avoids them.
+  claim if succeeds {
+    any run_stages(plain, usual_tries) returned usual {
+      identical(plain, session.without_extra_time())
+        and usual_tries == tries
+        and if has_no_overlap(session, usual.published().period_of) {
+          identical(result, usual)
+        } else {
+          any run_stages(whole, more_tries) returned replanned {
+            identical(whole, session) and more_tries == tries and identical(result, replanned)
+          }
+        }
+    }
+  }
+
+  usual = run_stages(session.without_extra_time(), tries)
+  overlap = find_overlap(session, usual.published().period_of) else return usual
+  run_stages(session, tries) catch :no_draft { fail PlanError.no_room_for_extra_time(overlap) }
+}
+
+fn run_stages(session: Session, tries: Size) -> Plan {
+  claim if succeeds { is_checked(session, result.published()) }
+  claim if succeeds {
+    is_checked(session, result.draft)
+      and is_checked(session, result.single_moves)
+      and is_checked(session, result.chain_swaps)
+  }
 
   // Python is asked about this session.
   claim before OldTimetabler.draft(asked) { describes(asked, session) }

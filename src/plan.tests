@@ -1,5 +1,5 @@
 import glue
-import ./samples { random_limited_session, random_session, session_of }
+import ./samples { random_extra_session, random_limited_session, random_session, session_of }
 
 const tries = 1000
 
@@ -51,6 +51,44 @@ test "the old timetable is published when it's the better one" {
   plan = make_plan(session, tries)
   expect plan.chain_swaps.hardship.score() == 10
   expect plan.published() == Scored { period_of: [0, 2, 0, 2, 1, 3, 1, 3], hardship: Hardship {} }
+}
+
+test "extra time leaves the plan as it is, unless the published timetable would have an overlap" (
+  seed: u32,
+) {
+  (session, _) = random_extra_session(seed)
+  usual = make_plan(session.without_extra_time(), tries) catch :no_draft { return }
+  if find_breach(session, usual.published().period_of) is none {
+    expect make_plan(session, tries) == usual
+    return
+  }
+
+  plan = make_plan(session, tries) catch :no_room_for_extra_time(_) { return }
+  for stage in [plan.draft, plan.single_moves, plan.chain_swaps] {
+    expect find_breach(session, stage.period_of) is none
+    expect plan.published().hardship.score() <= stage.hardship.score()
+  }
+}
+
+// P1 has to be next to P0 or P2, and fewer students take it with P0.
+test "room is made for extra time, though that adds hardship" {
+  session = session_of(
+    [[0, 1], [1, 2], [1, 2]],
+    days: [0, 0, 0, 0],
+    only: [(0, 0), (2, 3)],
+    extra: [(0, 50)],
+  )
+  expect make_plan(session.without_extra_time(), tries).published().period_of == [0, 1, 3]
+  expect make_plan(session, tries).published().period_of == [0, 2, 3]
+}
+
+test "with no room for extra time there's no plan, and an overlap is given as an example" {
+  session = session_of([[1], [0, 1]], days: [0, 0], only: [(0, 1)], extra: [(1, 50)])
+  expect make_plan(session, tries) fails :no_room_for_extra_time(Overlap {
+    student: 1,
+    paper: 1,
+    next: 0,
+  })
 }
 
 test "a plainly impossible session is explained before Python is asked" {

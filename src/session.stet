@@ -63,6 +63,8 @@ pub fn Session.has_limits(self) -> Bool {
   @limits.any(limits => limits != Limits {}) or @halls.any(hall => not hall.closed.is_empty())
 }
 
+pub fn Session.without_extra_time(self) -> Session { Session { ..self, extra: [] } }
+
 pub spec fn is_open(hall: Hall, period: Period) -> Bool {
   every span in hall.closed { is_clear_of(period, span) }
 }

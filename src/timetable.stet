@@ -52,12 +52,15 @@ spec fn keeps_limits(session: Session, period_of: [Size]) -> Bool {
 }
 
 pub spec fn is_sound(session: Session, period_of: [Size]) -> Bool {
+  is_sound_by_periods(session, period_of) and has_no_overlap(session, period_of)
+}
+
+pub spec fn is_sound_by_periods(session: Session, period_of: [Size]) -> Bool {
   is_complete(session, period_of)
     and has_no_clash(session, period_of)
     and has_enough_desks(session, period_of)
     and keeps_together(session, period_of)
     and keeps_limits(session, period_of)
-    and has_no_overlap(session, period_of)
 }
 
 pub table Breach | message: LogLine {
