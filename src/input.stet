@@ -1,8 +1,9 @@
 // Reads a Session from the text of its CSV files.
-part input_limits
+part input_extra, input_limits
 
 import csv
 import time
+import ./extra_time { Allowance, Percent }
 import ./limits {
   Edge, Limits, Minutes, Span, instant, is_clear_of, is_within, lasts, meets_limits,
 }
@@ -18,9 +19,10 @@ pub data Files {
   when: Text? = none,
   lengths: Text? = none,
   closed: Text? = none,
+  extra: Text? = none,
 }
 
-pub type Source = enrollments | periods | halls | together | when | lengths | closed
+pub type Source = enrollments | periods | halls | together | when | lengths | closed | extra
 pub data BadInput { source: Source, message: Text }
 
 data EnrollmentRow { student: Name, paper: Name }
@@ -70,6 +72,12 @@ pub fn read_session(files: Files) -> Session {
     csv.decode<HallRow>(files.halls, ',', trimmed) returns rows and has_halls(result.halls, rows)
   }
 
+  claim if succeeds and files.extra is some(text) {
+    csv.decode<ExtraRow>(text, ',', trimmed) returns rows
+      and has_allowances(result.extra, result.students, rows)
+  }
+
+  claim if succeeds and files.extra is none { result.extra.is_empty() }
   claim if succeeds { has_limits_of(files, result.limits, result.papers) }
   claim if succeeds { has_closures_of(files, result.halls) }
   claim if succeeds and files.together is none { result.together.is_empty() }
@@ -96,14 +104,10 @@ pub fn read_session(files: Files) -> Session {
   var halls = read_halls(files.halls)
   if files.closed is some(text) { add_closures(edit halls, text, periods) }
 
-  Session {
-    papers: papers.keys(),
-    students: group_by_student(enrollments, papers),
-    together,
-    periods,
-    halls,
-    limits: read_limits(files, papers, periods),
-  }
+  limits = read_limits(files, papers, periods)
+  students = group_by_student(enrollments, papers)
+  extra = if files.extra is some(text) { read_extra(text, students) } else { List<Allowance>() }
+  Session { papers: papers.keys(), students, together, periods, halls, limits, extra }
 }
 
 fn read_rows<T: csv.Csv + Owned>(source: Source, text: Str) -> List<T> {

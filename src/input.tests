@@ -17,6 +17,7 @@ fn limited_files() -> Files {
     when: "paper,rule,from,to\nArt,only,2027-05-10,2027-05-11 11:00\nLatin,never,2027-05-11,2027-05-11\n",
     lengths: "paper,minutes\nGreek,1440\nLatin,1\nGreek,1440\n",
     closed: "hall,from,to\nGym,2027-05-10 12:59,2027-05-10\nGym,2027-05-11,2027-06-01\n",
+    extra: "student,percent\nCy,100\nAnn,1\nCy,100\n",
   }
 }
 
@@ -29,6 +30,7 @@ fn Files.text_of(self, source: Source) -> Text {
     :when => @when else ""
     :lengths => @lengths else ""
     :closed => @closed else ""
+    :extra => @extra else ""
   }
 }
 
@@ -41,6 +43,7 @@ fn Files.with_text(take self, source: Source, text: Str) -> Files {
     :when => Files { ..self, when: text }
     :lengths => Files { ..self, lengths: text }
     :closed => Files { ..self, closed: text }
+    :extra => Files { ..self, extra: text }
   }
 }
 
@@ -541,11 +544,17 @@ test "each row of --closed goes to its own hall" {
     == [[], [span("2027-05-10 12:59", "2027-05-10"), span("2027-05-11", "2027-06-01")]]
 }
 
+test "each student in --extra has their percent once, in the order that they're first listed" {
+  expect read_session(limited_files()).extra
+    == [Allowance { student: 2, percent: 100 }, Allowance { student: 0, percent: 1 }]
+}
+
 test "a header alone sets no limit" {
   (source, text) = each(
     (Source.when, "paper,rule,from,to\n,,,\n"),
     (Source.lengths, "paper,minutes"),
     (Source.closed, "hall,from,to\n"),
+    (Source.extra, "student,percent\n"),
   )
   expect read_session(valid_files().with_text(source, text)) == read_session(valid_files())
 }
@@ -601,6 +610,23 @@ test "mistakes in --closed are refused" {
     ),
   ] {
     expect complaint(:closed, "hall,from,to\n{row}\n") == problem
+  }
+}
+
+test "mistakes in --extra are refused" {
+  for (rows, problem) in [
+    ("Anne,25", Text("Anne isn't among the enrollments")),
+    ("Ann,25\nann,25", "ann isn't among the enrollments"),
+    (",25", "student: can't be blank, on line 2"),
+    ("Ann,0", "percent: must be 1 to 100, on line 2"),
+    ("Ann,25\nBo,101", "percent: must be 1 to 100, on line 3"),
+    ("Ann,12.5", "percent: must be a whole number, on line 2"),
+    ("Ann,25%", "percent: must be a whole number, on line 2"),
+    ("Ann,", "percent: is empty, but must be a whole number, on line 2"),
+    ("Bo,25\nAnn,25\nBo,50", "Bo has two percents, 25 and 50"),
+    ("\",25\n\",50", stray_quotes(2)),
+  ] {
+    expect complaint(:extra, "student,percent\n{rows}\n") == problem
   }
 }
 

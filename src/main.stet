@@ -1,5 +1,5 @@
 // spread-exams ENROLLMENTS PERIODS HALLS [--together FILE] [--when FILE] [--lengths FILE]
-//   [--closed FILE]
+//   [--closed FILE] [--extra FILE]
 //
 // Reads an exam session from CSV files, and prints its timetable with hall totals.
 import cli
@@ -41,6 +41,7 @@ data Options {
   when: cli.File?,  // a CSV file of when papers may run, with the columns paper, rule, from and to
   lengths: cli.File?,  // a CSV file of how long papers are, with the columns paper and minutes
   closed: cli.File?,  // a CSV file of when halls are closed, with the columns hall, from and to
+  extra: cli.File?,  // a CSV file of who has extra time, with the columns student and percent
   tries: Size = 500_000,  // how many random swaps to consider; more may find a better timetable
 }
 
@@ -68,6 +69,7 @@ fn read_files(options: Options) -> Files {
       and was_read_if_given(options.when, result.when)
       and was_read_if_given(options.lengths, result.lengths)
       and was_read_if_given(options.closed, result.closed)
+      and was_read_if_given(options.extra, result.extra)
   }
 
   Files {
@@ -78,6 +80,7 @@ fn read_files(options: Options) -> Files {
     when: read_if_given(options.when),
     lengths: read_if_given(options.lengths),
     closed: read_if_given(options.closed),
+    extra: read_if_given(options.extra),
   }
 }
 
@@ -104,6 +107,7 @@ fn file_name(options: Options, source: Source) -> Text {
     :when => options.when
     :lengths => options.lengths
     :closed => options.closed
+    :extra => options.extra
   }
 
   "{file else panic("only a file that was given can be wrong")}"

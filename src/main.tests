@@ -102,6 +102,7 @@ test "a mistake is blamed on the file that has it" with scenarios {
       "enrollments periods halls --when empty",
       "enrollments periods halls --lengths empty",
       "enrollments periods halls --closed empty",
+      "enrollments periods halls --extra empty",
     )
     outcome = run_command(arguments)
     expect outcome.exit_code == 2 and outcome.stdout == ""
@@ -513,5 +514,48 @@ test "when the draft gives up on the limits, the session isn't called impossible
     scenarios.write_file("when", "paper,rule,from,to\n{rows.join("")}")
     expect run_command("enrollments periods halls --when when")
       == refusal(1, "no timetable was found; try fewer limits, more periods or more desks")
+  })
+}
+
+// Runs the tool with --extra on Ann's and Bob's Maths, with these files in place of any of the same
+// name.
+fn run_with_extra(rows: Str, files: [(Str, Str)] = [], options: Str = "") -> CommandResult {
+  scenarios.write_file("enrollments", "student,paper\nAnn,Maths\nBob,Maths\n")
+  scenarios.write_file("periods", "date,start,end\n2027-05-10,09:00,10:30\n")
+  scenarios.write_file("halls", "hall,desks\nGym,10\n")
+  scenarios.write_file("extra.csv", "student,percent\n{rows}")
+  for (name, text) in files { scenarios.write_file(name, text) }
+  run_command("enrollments periods halls --extra extra.csv{options}")
+}
+
+test "a mistake in --extra is named, with its file" with scenarios {
+  with_tool(() => {
+    expect run_with_extra("Anne,25\n") == refusal(2, "extra.csv: Anne isn't among the enrollments")
+    expect run_with_extra("Ann,25\nBob,101\n")
+      == refusal(2, "extra.csv: percent: must be 1 to 100, on line 3")
+    expect run_with_extra("Bob,25\nAnn,25\nBob,50\n")
+      == refusal(2, "extra.csv: Bob has two percents, 25 and 50")
+  })
+}
+
+test "with just a header in --extra, the page is as it is without the option" with scenarios {
+  with_tool(() => {
+    outcome = run_with_extra("")
+    expect outcome.exit_code == 0 and outcome == run_command("enrollments periods halls")
+  })
+}
+
+test "nothing is published if extra time has to run into a next exam" with scenarios {
+  with_tool(() => {
+    files = [
+      ("enrollments", "student,paper\nAnn,Art\nAnn,Maths\n"),
+      ("periods", "date,start,end\n2027-05-10,09:00,10:30\n2027-05-10,10:52,12:00\n"),
+    ]
+
+    expect run_with_extra("Ann,24\n", files).exit_code == 0
+    expect run_with_extra("Ann,25\n", files) == refusal(
+      1,
+      "no timetable was found in which nobody's extra time runs into their next exam, as Ann's in Art would into Maths; try longer breaks or more periods",
+    )
   })
 }
