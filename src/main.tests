@@ -559,3 +559,108 @@ test "nothing is published if extra time has to run into a next exam" with scena
     )
   })
 }
+
+const extra_time: [u8] = embed "../test/extra_time.out"
+
+test "EXTRA TIME shows when a listed student finishes" with scenarios {
+  with_tool(() => {
+    expect run_with_extra("Ann,25\n") == CommandResult { stdout: extra_time.utf8_lossy() }
+  })
+}
+
+const extra_time_order: [u8] = embed "../test/extra_time_order.out"
+
+test "EXTRA TIME has papers in the timetable's order, and students in the file's" with scenarios {
+  with_tool(() => {
+    students = """
+      student,paper
+      Ann,Maths
+      Ann,French
+      Bob,Maths
+      Bob,German
+      Cy,Maths
+      Cy,German
+      Di,Maths
+      """
+
+    files = [
+      ("enrollments", students),
+      ("periods", "date,start,end\n2027-05-10,09:00,11:00\n2027-05-10,14:00,15:00\n"),
+      ("halls", "hall,desks\nGym,4\n"),
+      ("together", "group,paper\ng0,French\ng0,German\n"),
+      ("lengths", "paper,minutes\nMaths,120\nFrench,45\nGerman,50\n"),
+    ]
+
+    options = " --together together --lengths lengths"
+    expect run_with_extra("Cy,10\nAnn,25\nCy,10\nBob,50\n", files, options)
+      == CommandResult { stdout: extra_time_order.utf8_lossy() }
+  })
+}
+
+const extra_time_overnight: [u8] = embed "../test/extra_time_overnight.out"
+
+test "a finish on a later day has its date" with scenarios {
+  with_tool(() => {
+    files = [
+      ("enrollments", "student,paper\nAnn,Art\nAnn,Latin\nBob,Art\nBob,Latin\n"),
+      ("periods", "date,start,end\n2027-05-10,09:00,10:40\n2027-05-11,21:00,23:00\n"),
+      ("halls", "hall,desks\nGym,2\n"),
+      ("when", "paper,rule,from,to\nArt,only,2027-05-10,2027-05-10\n"),
+    ]
+
+    expect run_with_extra("Ann,100\nBob,7\n", files, " --when when")
+      == CommandResult { stdout: extra_time_overnight.utf8_lossy() }
+  })
+}
+
+const extra_time_short_paper: [u8] = embed "../test/extra_time_short_paper.out"
+
+test "extra time goes by the paper's own length, and is at least a minute" with scenarios {
+  with_tool(() => {
+    files = [
+      ("enrollments", "student,paper\nAnn,Oral\nBob,Oral\n"),
+      ("periods", "date,start,end\n2027-05-10,09:00,09:30\n"),
+      ("halls", "hall,desks\nRoom 1,2\n"),
+      ("lengths", "paper,minutes\nOral,20\n"),
+    ]
+
+    expect run_with_extra("Bob,1\n", files, " --lengths lengths")
+      == CommandResult { stdout: extra_time_short_paper.utf8_lossy() }
+  })
+}
+
+test "a finish is exact at midnight, with odd seconds, and on the last date there is"
+    with scenarios {
+  with_tool(() => {
+    for (period, percent, cells) in [
+      ("2027-05-10,22:00,23:00", 98, "119  23:59"),
+      ("2027-12-31,22:00,23:00", 100, "120  2028-01-01 00:00"),
+      ("2027-05-10,09:00,10:30:30", 25, "113m30s  10:53:30"),
+      ("2027-05-10,09:00:30,10:30:30", 25, "113  10:53:30"),
+      ("2027-05-10,09:00,10:00:00.001", 100, "121m0.001s  11:01:00.001"),
+      ("9999-12-31,00:00,23:59:59", 100, "2879m59s  10000-01-01 23:59:59"),
+    ] {
+      page = run_with_extra("Ann,{percent}\n", [("periods", "date,start,end\n{period}\n")]).stdout
+      expect page.contains(" {cells}\n\nHARDSHIP\n")
+    }
+  })
+}
+
+test "extra time that would run overnight into a next exam changes the timetable" with scenarios {
+  with_tool(() => {
+    files = [
+      ("enrollments", "student,paper\nAnn,Art\nAnn,Maths\n"),
+      ("periods", "date,start,end\n2027-05-10,21:00,23:00\n2027-05-11,00:30,02:30\n"),
+      ("lengths", "paper,minutes\nMaths,60\n"),
+    ]
+
+    expect run_with_extra("Ann,75\n", files, " --lengths lengths").stdout.contains("""
+      2027-05-10 21:00-23:00  Art    Ann          210  2027-05-11 00:30
+      2027-05-11 00:30-02:30  Maths  Ann          105  02:15
+      """)
+    expect run_with_extra("Ann,76\n", files, " --lengths lengths").stdout.contains("""
+      2027-05-10 21:00-23:00  Maths  Ann          106  22:46
+      2027-05-11 00:30-02:30  Art    Ann          212  04:02
+      """)
+  })
+}

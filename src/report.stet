@@ -1,14 +1,16 @@
-// Lays out what's published: the timetable, its hall totals, and the hardship of each stage.
+// Lays out what's published: the timetable, its hall totals, when candidates with extra time
+// finish, and the hardship of each stage.
 import unicode { Align }
+import ./extra_time { Allowance, time_allowed }
 import ./hardship { Burden, total_count, total_hardship }
 import ./plan { Plan, is_all_checked }
 import ./seating { Seating, Seats, has_papers_of, has_true_totals, seat_period }
-import ./session { Hall, Session, candidates, is_open }
+import ./session { Hall, Period, Session, candidates, clock_text, is_open }
 
 type Rows = List<List<Text>>
 
 // What the page says, cell by cell. Each table's first row is its header.
-data Page { timetable: Rows, hall_totals: Rows, hardship: Rows, verdict: Text }
+data Page { timetable: Rows, hall_totals: Rows, extra_time: Rows, hardship: Rows, verdict: Text }
 
 pub fn render(session: Session, plan: Plan) -> Text {
   proved require is_all_checked(session, plan)
@@ -51,18 +53,25 @@ pub fn render(session: Session, plan: Plan) -> Text {
   lay_out(Page {
     timetable,
     hall_totals: hall_rows(session, seatings),
+    extra_time: extra_time_rows(session, seatings),
     hardship: hardship_rows(plan),
     verdict: verdict(plan),
   })
 }
 
 fn lay_out(page: Page) -> Text {
-  [
+  var parts: List<Text> = [
     "TIMETABLE\n{unicode.format_table(page.timetable, [:left, :left, :right, :left])}",
     "HALL TOTALS\n{number_table(page.hall_totals)}",
-    "HARDSHIP\n{number_table(page.hardship)}",
-    "{page.verdict}\n",
-  ].join("\n")
+  ]
+
+  if page.extra_time.size > 1 {
+    parts.push("EXTRA TIME\n{unicode.format_table(page.extra_time, [:left, :left, :left, :right])}")
+  }
+
+  parts.push("HARDSHIP\n{number_table(page.hardship)}")
+  parts.push("{page.verdict}\n")
+  parts.join("\n")
 }
 
 fn timetable_rows(session: Session, seatings: [Seating]) -> Rows {
@@ -123,6 +132,49 @@ fn hall_rows(session: Session, seatings: [Seating]) -> Rows {
 
   rows.push(row("Desks", session.halls.map(hall => "{hall.desks}") + ["{session.desks()}"]))
   rows
+}
+
+fn extra_time_rows(session: Session, seatings: [Seating]) -> Rows {
+  var rows: Rows = [["Period", "Paper", "Student", "Minutes", "Finishes"]]
+  for period, seating in seatings {
+    for seats in seating.papers {
+      for allowance in session.extra {
+        if session.students[allowance.student].papers.has(seats.paper) {
+          rows.push(extra_time_row(session, allowance, seats.paper, period))
+        }
+      }
+    }
+  }
+
+  rows
+}
+
+fn extra_time_row(session: Session, allowance: Allowance, paper: Size, period: Size) -> List<Text> {
+  times = session.periods[period]
+  allowed = time_allowed(session.limits[paper], times, allowance.percent)
+  [
+    "{times}",
+    session.papers[paper],
+    session.students[allowance.student].name,
+    minutes_text(allowed),
+    finish_text(times, allowed),
+  ]
+}
+
+// There are odd seconds only if the period's length has them.
+fn minutes_text(allowed: Duration) -> Text {
+  rest = allowed - allowed.round_down(1m)
+  if rest == 0s { "{allowed / 1m}" } else { "{allowed / 1m}m{rest.float_seconds()}s" }
+}
+
+fn finish_text(period: Period, allowed: Duration) -> Text {
+  clock = clock_text(period.start.plus(allowed))
+  days_later = (period.date.at(period.start) + allowed - period.date.start_of_day()) / 24h
+  if days_later == 0 { return clock }
+
+  // A paper fits in its period, so even double time ends by the next day. Dates stop at 9999-12-31.
+  date = period.date.plus_days(days_later) else return "10000-01-01 {clock}"
+  "{date} {clock}"
 }
 
 fn hardship_rows(plan: Plan) -> Rows {
