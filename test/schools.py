@@ -6,7 +6,9 @@ The audit works from the printed page and the made-up enrollments, and shares no
 import csv
 import dataclasses
 import datetime
+import fractions
 import itertools
+import math
 import os
 import random
 import re
@@ -34,6 +36,7 @@ class Session:
     when: tuple = ()  # (paper, rule, from, to)
     lengths: tuple = ()  # (paper, minutes)
     closed: tuple = ()  # (hall, from, to)
+    extra: tuple = ()  # (student, percent)
 
     def write(self):
         """Writes the files in the current folder, and returns the program's arguments."""
@@ -50,6 +53,7 @@ class Session:
             ("when", ("paper", "rule", "from", "to"), self.when),
             ("lengths", ("paper", "minutes"), self.lengths),
             ("closed", ("hall", "from", "to"), self.closed),
+            ("extra", ("student", "percent"), self.extra),
         ]:
             if rows:
                 tables[f"{option}.csv"] = [header, *rows]
@@ -92,6 +96,41 @@ class Session:
             desks <= sum(self.open_halls(period).values()) for period, desks in needed.items()
         )
 
+    def starts(self, period):
+        return datetime.datetime.fromisoformat(self.span(period)[0])
+
+    def with_extra_time(self, paper, period, percent):
+        """Returns a student's minutes for the paper, and when they finish."""
+        start, end = map(datetime.datetime.fromisoformat, self.span(period))
+        length = dict(self.lengths).get(paper, (end - start).seconds // 60)
+        minutes = length + math.ceil(fractions.Fraction(length * percent, 100))
+        return minutes, start + datetime.timedelta(minutes=minutes)
+
+    def has_overlap(self, period_of):
+        """Returns whether a student with extra time starts an exam before they've finished another."""
+        for student, percent in self.extra:
+            exams = sorted(
+                (self.starts(period_of[paper]), self.with_extra_time(paper, period_of[paper], percent)[1])
+                for paper in self.enrollments[student]
+            )
+            if any(start < finish for (_, finish), (start, _) in itertools.pairwise(exams)):
+                return True
+        return False
+
+    def audit_extra_time(self, table, timetable, period_of):
+        listed = defaultdict(list)
+        for student, percent in dict(self.extra).items():
+            for paper in self.enrollments[student]:
+                listed[paper].append((student, percent))
+
+        expected = [["Period", "Paper", "Student", "Minutes", "Finishes"]]
+        for label, paper, *_ in timetable:
+            for student, percent in listed[paper]:
+                minutes, finish = self.with_extra_time(paper, period_of[paper], percent)
+                expected.append([label, paper, student, str(minutes), f"{finish:%Y-%m-%d %H:%M}".removeprefix(label[:11])])
+        assert table == expected, "each exam with extra time is shown once, in order, with its finish"
+        assert not self.has_overlap(period_of), "nobody's extra time runs into their next exam"
+
     def fixing(self, papers, period_of):
         """Returns this session with these papers fixed where they are."""
         return dataclasses.replace(self, when=[*self.when, *((paper, "only", *self.span(period_of[paper])) for paper in papers)])
@@ -116,12 +155,12 @@ class Session:
             moved = {first: second, second: first}
             exchanged = {paper: moved.get(period, period) for paper, period in period_of.items()}
             lower = score(self.burdens(exchanged))
-            assert lower >= points or not self.keeps_limits(exchanged), f"exchanging periods {first} and {second} takes {points} points to {lower}"
+            assert lower >= points or not self.keeps_limits(exchanged) or self.has_overlap(exchanged), f"exchanging periods {first} and {second} takes {points} points to {lower}"
 
     def audit(self, output):
         """Checks every rule, and returns the printed timetable, and each stage's printed count of each burden."""
         *tables, verdict = output.split("\n\n")
-        (_, *timetable), (hall_names, *hall_totals), hardship = (
+        (_, *timetable), (hall_names, *hall_totals), *extra_time, hardship = (
             [re.split(" {2,}", line) for line in table.splitlines()[1:]] for table in tables
         )
         labels = [f"{date} {start}-{end}" for date, start, end in self.periods]
@@ -150,6 +189,10 @@ class Session:
 
         assert hall_names == ["Period", *self.halls, "All halls"]
         assert [int(desks) for desks in hall_totals[-1][1:]] == [*self.halls.values(), sum(self.halls.values())]
+
+        assert len(extra_time) == bool(self.extra), "there's a table of extra time just when someone has it"
+        if self.extra:
+            self.audit_extra_time(extra_time[0], timetable, period_of)
 
         return period_of, audit_hardship(hardship, verdict, self.burdens(period_of))
 
@@ -185,6 +228,13 @@ def with_limits(session, period_of, seed):
         if all(desks <= sum(limited.open_halls(period).values()) for period, desks in needed.items()):
             session = limited
     return session
+
+
+def with_extra(session, share, seed):
+    """Returns the session with extra time for this share of the students. Over 50% reaches the next period."""
+    chance = random.Random(seed)
+    students = chance.sample(list(session.enrollments), round(share * len(session.enrollments)))
+    return dataclasses.replace(session, extra=[(student, chance.choice([25, 25, 25, 50, 100])) for student in students])
 
 
 def score(counts):

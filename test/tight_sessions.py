@@ -1,14 +1,18 @@
 #!/usr/bin/env python3
 """Runs the built program, $PROGRAM, on small sessions with few desks to spare, and audits each page.
 
-Each is run as it is, and with limits of every kind. Either timetable can win on these. The old
-module is also called directly, so that the page is compared with the real old timetable, and not just
-with what the program says it was.
+Each is run as it is, with limits of every kind, and with extra time. Either timetable can win on
+these. The old module is also called directly, so that the page is compared with the real old
+timetable, and not just with what the program says it was.
 """
 
+import dataclasses
 import datetime
+import itertools
+import os
 import pathlib
 import random
+import subprocess
 import sys
 from collections import Counter
 
@@ -50,6 +54,19 @@ def random_session(seed):
     return session, {paper: period_of[paper] for paper in taken}
 
 
+def with_extra(session, seed):
+    """Gives three students extra time. On a paper that fills its period, 50% just reaches the next."""
+    chance = random.Random(seed)
+    students = chance.sample(list(session.enrollments), 3)
+    return dataclasses.replace(session, extra=[(student, chance.choice([25, 50, 51, 100, 100])) for student in students])
+
+
+def reach(session, paper, period, percent):
+    """Returns the last period to start before a student with this extra time finishes."""
+    _, finish = session.with_extra_time(paper, period, percent)
+    return max(other for other in range(len(session.periods)) if session.starts(other) < finish)
+
+
 def old_timetables(session):
     """Returns the old module's draft, and its timetable after single moves."""
     names = sorted({paper for papers in session.enrollments.values() for paper in papers})
@@ -61,6 +78,11 @@ def old_timetables(session):
         [date.toordinal() for date, _, _ in session.periods],
         [sum(session.open_halls(period).values()) for period in periods],
         [[session.allows(name, period) for period in periods] for name in names],
+        [
+            (names.index(paper), names.index(following), [reach(session, paper, period, percent) for period in periods])
+            for student, percent in session.extra
+            for paper, following in itertools.permutations(session.enrollments[student], 2)
+        ],
     )
     draft = timetabler.draft(school)
     return dict(zip(names, draft)), dict(zip(names, timetabler.improve(school, draft)))
@@ -80,22 +102,56 @@ def winner(session, *options):
     return "old" if old_score < new_score else "tie"
 
 
+def effect_of_extra_time(session, *options):
+    """Audits a run with extra time, and returns "none", "replanned" or "no room"."""
+    plain = dataclasses.replace(session, extra=())
+    usual = plain.audit(plain.run(*options))
+    if not session.has_overlap(usual[0]):
+        assert session.audit(session.run(*options)) == usual, "extra time that overlaps nothing changes nothing"
+        return "none"
+    if has_timetable(session, {}):
+        winner(session, *options)
+        return "replanned"
+    outcome = subprocess.run([os.environ["PROGRAM"], *session.write(), *options], capture_output=True, text=True)
+    assert (outcome.returncode, outcome.stdout) == (1, "") and "extra time" in outcome.stderr, outcome
+    return "no room"
+
+
+def has_timetable(session, period_of):
+    """Tries every way to place the papers that aren't in `period_of` yet."""
+    placed = {student: [paper for paper in papers if paper in period_of] for student, papers in session.enrollments.items()}
+    so_far = dataclasses.replace(session, enrollments=placed)
+    if (
+        any(len({period_of[paper] for paper in papers}) < len(papers) for papers in placed.values())
+        or any(len({period_of[paper] for paper in group if paper in period_of}) > 1 for group in session.together)
+        or not so_far.keeps_limits(period_of)
+        or so_far.has_overlap(period_of)
+    ):
+        return False
+    left = [paper for papers in session.enrollments.values() for paper in papers if paper not in period_of]
+    return not left or any(has_timetable(session, {**period_of, left[0]: period}) for period in range(len(session.periods)))
+
+
 # Single moves are strictly better on these, even after the default number of tries.
 assert winner(session_of(["DEF", "ACD", "BF", "BEF"], days=[0, 0, 1, 1, 2, 2], halls=[2, 1])) == "old"
 assert winner(session_of(["CE", "CD", "BD", "BCE", "CD", "BCD"], days=[0, 0, 1, 1, 2, 2], halls=[5])) == "old"
 
-winners, limited_winners = Counter(), Counter()
+winners, limited_winners, effects = Counter(), Counter(), Counter()
 for seed in range(300):
     session, timetable = random_session(seed)
     limited = schools.with_limits(session, timetable, seed)
+    stretched = with_extra(limited if seed % 3 == 0 else session, seed)
     try:
         tries = "--tries", "0" if seed % 2 else "1000"
         winners[winner(session, *tries)] += 1
         limited_winners[winner(limited, *tries)] += 1
+        if seed < 150:
+            effects[effect_of_extra_time(stretched, *tries)] += 1
         if seed % 10 == 0:
             fixed = session.fixing(timetable, timetable)
             assert fixed.audit(fixed.run(*tries))[0] == timetable, "fixing every paper gives that timetable"
     except Exception as problem:
-        problem.add_note(f"seed {seed}: {session}, or with limits, {limited}")
+        problem.add_note(f"seed {seed}: {session}, or with limits, {limited}, or with extra time, {stretched}")
         raise
 assert set(winners) == set(limited_winners) == {"old", "new", "tie"}, (winners, limited_winners)
+assert set(effects) == {"none", "replanned", "no room"}, effects
