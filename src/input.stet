@@ -3,7 +3,7 @@ part input_extra, input_limits
 
 import csv
 import time
-import ./extra_time { Allowance, Percent }
+import ./extra_time { Allowance, Percent, finish }
 import ./limits {
   Edge, Limits, Minutes, Span, instant, is_clear_of, is_within, lasts, meets_limits,
 }
@@ -330,6 +330,14 @@ pub proof fn sound_timetables_suit_the_files(files: Files, session: Session, per
   }
 
   names_find_their_periods(session, period_of)
+  if files.together is some(text) and csv.decode<TogetherRow>(text, ',', trimmed) returns rows {
+    prove has_groups(session.together, session.papers, rows)
+    prove every first in rows {
+      every second in rows {
+        if appearance(first.group) == appearance(second.group) { first.group == second.group }
+      }
+    }
+  }
 }
 
 proof fn names_find_their_periods(session: Session, period_of: [Size]) {

@@ -26,6 +26,10 @@ pub fn render(session: Session, plan: Plan) -> Text {
     }
   }
 
+  claim before lay_out(page) {
+    shows_extra_time(page.extra_time, session, plan.published().period_of)
+  }
+
   claim before lay_out(page) { shows_hardship(page.hardship, session, plan) }
   claim before lay_out(page) { is_true_verdict(page.verdict, session, plan) }
 
@@ -50,10 +54,22 @@ pub fn render(session: Session, plan: Plan) -> Text {
     prove any seats in seatings[period].papers { seats.paper == paper }
   }
 
+  extra_time = extra_time_rows(session, seatings)
+  prove every allowance in session.extra {
+    every paper in session.students[allowance.student].papers {
+      plan.published().period_of.get(paper) is some(period)
+        and any cells in extra_time[1..] { is_extra_row(cells, session, allowance, paper, period) }
+    }
+  } by {
+    spec period = plan.published().period_of[paper]
+    prove has_papers_of(seatings[period], session, plan.published().period_of, period)
+    prove any seats in seatings[period].papers { seats.paper == paper }
+  }
+
   lay_out(Page {
     timetable,
     hall_totals: hall_rows(session, seatings),
-    extra_time: extra_time_rows(session, seatings),
+    extra_time,
     hardship: hardship_rows(plan),
     verdict: verdict(plan),
   })
@@ -135,6 +151,28 @@ fn hall_rows(session: Session, seatings: [Seating]) -> Rows {
 }
 
 fn extra_time_rows(session: Session, seatings: [Seating]) -> Rows {
+  claim result.size >= 1
+  claim every period, seating in seatings {
+    every seats in seating.papers {
+      every allowance in session.extra {
+        if session.students[allowance.student].papers.has(seats.paper) {
+          any cells in result[1..] { is_extra_row(cells, session, allowance, seats.paper, period) }
+        }
+      }
+    }
+  }
+
+  claim every cells in result[1..] {
+    any period, seating in seatings {
+      any seats in seating.papers {
+        any allowance in session.extra {
+          session.students[allowance.student].papers.has(seats.paper)
+            and is_extra_row(cells, session, allowance, seats.paper, period)
+        }
+      }
+    }
+  }
+
   var rows: Rows = [["Period", "Paper", "Student", "Minutes", "Finishes"]]
   for period, seating in seatings {
     for seats in seating.papers {
@@ -150,6 +188,8 @@ fn extra_time_rows(session: Session, seatings: [Seating]) -> Rows {
 }
 
 fn extra_time_row(session: Session, allowance: Allowance, paper: Size, period: Size) -> List<Text> {
+  claim is_extra_row(result, session, allowance, paper, period)
+
   times = session.periods[period]
   allowed = time_allowed(session.limits[paper], times, allowance.percent)
   [
@@ -263,6 +303,44 @@ spec fn is_totals_row(cells: [Text], session: Session, period: Int, totals: [Siz
         }
     })
     and cells[1 + totals.size] == signed_decimal(totals.sum())
+}
+
+// Each exam of each student with extra time has a row, in its own period, and there are no others.
+spec fn shows_extra_time(rows: Rows, session: Session, period_of: [Size]) -> Bool {
+  rows.size >= 1
+    and (every allowance in session.extra {
+      every paper in session.students[allowance.student].papers {
+        period_of.get(paper) is some(period)
+          and any cells in rows[1..] { is_extra_row(cells, session, allowance, paper, period) }
+      }
+    })
+    and every cells in rows[1..] {
+      any allowance in session.extra {
+        any paper in session.students[allowance.student].papers {
+          period_of.get(paper) is some(period)
+            and is_extra_row(cells, session, allowance, paper, period)
+        }
+      }
+    }
+}
+
+spec fn is_extra_row(
+  cells: [Text],
+  session: Session,
+  allowance: Allowance,
+  paper: Int,
+  period: Int,
+) -> Bool {
+  opaque
+  cells is [when, name, who, minutes, finishes]
+    and session.periods.get(period) is some(times)
+    and when == "{times}"
+    and session.papers.get(paper) == name
+    and session.students.get(allowance.student) is some(student)
+    and who == student.name
+    and session.limits.get(paper) is some(limits)
+    and minutes == minutes_text(time_allowed(limits, times, allowance.percent))
+    and finishes == finish_text(times, time_allowed(limits, times, allowance.percent))
 }
 
 // Each column has the counts and the score of the timetable that its heading names.
