@@ -58,6 +58,15 @@ pub fn Plan.published(self) -> read Scored {
 pub fn make_plan(session: Session, tries: Size) -> Plan {
   claim if succeeds { is_all_checked(session, result) }
 
+  // Whichever plan it is, what's published is never harder than the old timetable on the same page.
+  claim if succeeds {
+    any OldTimetabler.improve(_, _) returned old_timetable {
+      old_timetable == result.single_moves.period_of
+        and total_hardship(session, result.published().period_of)
+          <= total_hardship(session, old_timetable)
+    }
+  }
+
   // It's the plan for no extra time if that has no overlap, and otherwise the one that avoids them.
   claim if succeeds {
     any run_stages(plain, usual_tries) returned usual {
