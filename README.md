@@ -2,7 +2,7 @@
 
 `spread-exams` prints an exam timetable that spaces out each student's papers.
 
-The school's old Python module, legacy/timetabler.py, drafts a clash-free timetable and then moves one exam at a time. This command starts from the same draft, but swaps whole chains of conflicting papers between two periods. It also exchanges all the papers of two periods, which works even when there are too few spare desks to swap a chain. It recounts hardship student by student for both timetables, and publishes the better one with hall totals. Papers can be limited to certain dates or to long enough periods, and halls can be closed.
+The school's old Python module, legacy/timetabler.py, drafts a clash-free timetable and then moves one exam at a time. This command starts from the same draft, but swaps whole chains of conflicting papers between two periods. It also exchanges all the papers of two periods, which works even when there are too few spare desks to swap a chain. It recounts hardship student by student for both timetables, and publishes the better one with hall totals. Papers can be limited to certain dates or to long enough periods, and halls can be closed. It can also show when candidates with extra time finish.
 
 ## Running it
 
@@ -34,6 +34,7 @@ The inputs are CSV files in UTF-8, with a header row.
 | `--when` (optional) | `paper,rule,from,to` | a span that a paper may `only` or `never` run in, as in `Art,never,2027-05-10 11:00,2027-05-11` |
 | `--lengths` (optional) | `paper,minutes` | how long a period a paper needs, from 1 to 1440 minutes |
 | `--closed` (optional) | `hall,from,to` | a span in which a hall is closed |
+| `--extra` (optional) | `student,percent` | a student's extra time in every paper, from 1 to 100 percent |
 
 `from` and `to` are each a date, or a date and time. A date alone means its day's start in `from`, and its day's end in `to`. A paper with `only` rows gets a period that's wholly within one of them, and no paper's period overlaps one of its `never` rows. A hall is closed for the whole of each period that overlaps one of its rows, and its total then reads `closed`. Touching a span's edge isn't overlapping it. Every stage keeps these limits, whatever that costs in hardship. A span that overlaps no period is refused, since it's usually a mistyped date.
 
@@ -42,6 +43,20 @@ Some files are refused because they would mislead: a hall with the word "total" 
 `--tries N` sets how many random swaps are considered, 500,000 by default. In our trials a school of 1,500 students took 3 seconds. A university of 30,000 students and 1,500 papers took 10 seconds, or over a minute when it was squeezed into six days. With ten of its papers fixed, it took 15 seconds.
 
 It exits with 1 if it found no timetable, with 2 for a mistake in the arguments or files, and with 3 if the Python went wrong or the output couldn't be written. A large session that has no timetable can take two minutes to give up. "No timetable is possible" comes with a reason, while "no timetable was found" only means that the search gave up.
+
+## Extra time
+
+With `--extra`, another table comes before HARDSHIP, with a row for each paper that a listed student takes:
+
+    EXTRA TIME
+    Period                  Paper  Student  Minutes  Finishes
+    2027-05-10 09:00-10:30  Maths  Ann          113  10:53
+
+The student starts with everyone else. They get the paper's length, which is its `--lengths` minutes or else its period's, plus their percentage of it, rounded up to a whole minute. A finish on a later day has its date too.
+
+Extra time may run past the period's end. Limits, desks and hardship still go by the periods, so no desk is set aside for a student who's still writing when the next period starts.
+
+But it never runs into that student's own next exam. **If it would, the session is planned again to keep those papers apart, and the whole timetable can change.** That takes two or three times as long, and exits with 1 if no such timetable is found. Otherwise the rest of the page is just as it is without the option.
 
 ## What fixing papers costs
 
@@ -67,10 +82,12 @@ Neither the Python nor the chain search is proved, so **their timetables are che
 - The session has every enrollment, group, period and hall in those rows, and no others. No student, paper or hall is in it twice, even under two spellings that look alike, and no two periods overlap.
 - Every group in the file has at least two different papers, and no hall has a name that's recognized as a total.
 - Each paper has the spans and the length that `--when` and `--lengths` give it, each hall has the spans that `--closed` gives it, and none has any others.
-- So in a timetable that passes the check, two papers that are listed for one student never overlap by the clock, two that are listed for one group are in the same period, and no paper is in a period that its `--when` rows or its length rule out. A hall's desks don't count in a period that overlaps one of its `--closed` rows.
+- Each student in `--extra` has their row's percent, once, and nobody else has extra time.
+- So in a timetable that passes the check, two papers that are listed for one student never overlap by the clock, two that are listed for one group are in the same period, and no paper is in a period that its `--when` rows or its length rule out. A hall's desks don't count in a period that overlaps one of its `--closed` rows. A student in `--extra` can use all of their extra time in each paper, and finish by the time that their next one starts.
 
 **Proved, from the session to the plan:**
-- The check passes exactly the timetables in which every paper has one of the periods, no student has two exams at once, no period needs more desks than its open halls have, papers that must run together do, and each paper's period meets its limits. A timetable that hasn't passed it is never printed.
+- The check passes exactly the timetables in which every paper has one of the periods, no student has two exams at once, counting their extra time, no period needs more desks than its open halls have, papers that must run together do, and each paper's period meets its limits. A timetable that hasn't passed it is never printed.
+- The time that a student gets is the paper's length plus their percentage of it, rounded up by less than a minute. The plan is the one for no extra time, unless its published timetable would have an overlap. Only the published timetable is sure to have none, so the hardship table's other two columns may be for ones that do.
 - For the draft and for both timetables, the recount's score and its count of each burden are as they're defined at the end of src/hardship.stet.
 - The request that's sent to the Python has all of the session's enrollments, groups and days, each period's open desks and each paper's allowed periods, and both stages start from the draft that it returned.
 - The published timetable has the lower total of the two, so never a higher one than the timetable that the Python returned.
@@ -79,6 +96,7 @@ Neither the Python nor the chain search is proved, so **their timetables are che
 **Proved, of the page.** This stops at the text of each cell, before the columns are lined up.
 - Every paper is listed, with its period in the published timetable and its number of candidates, and no row says otherwise.
 - Each hall total is what the published timetable's seating puts in that hall in that period, and no more than the hall's desks. It reads `closed` instead just when the hall is closed. Each period's row ends with their sum.
+- EXTRA TIME has a row for each exam of each student with extra time, in that paper's published period, and no other rows. Its Minutes and Finishes are written from that student's time for that paper.
 - Each count and total in the hardship table is true of the timetable that its column names.
 - The last line names the timetable that was published, and the points that it says were saved are the difference between the two scores.
 
@@ -87,8 +105,10 @@ Neither the Python nor the chain search is proved, so **their timetables are che
 - Reading a span's dates and times, and refusing a malformed one, an unknown rule, or a span that doesn't end after it starts or overlaps no period.
 - Which spellings look alike, including numbers with leading zeros, and which halls' names are totals. NOTES.md has the rules.
 - Refusing a header that's repeated among the enrollments, and a cell under a blank heading.
-- Handing the request on to the old module, in src/old_timetabler.py. On 300 small, tight sessions, each with and without limits, a script compares the page with that module's own answer. The old timetable wins some of those, the new one wins others, and the rest are ties.
+- Handing the request on to the old module, in src/old_timetabler.py. On 300 small, tight sessions, each with and without limits, and half of them with extra time, a script compares the page with that module's own answer. The old timetable wins some of those, the new one wins others, and the rest are ties.
 - Copying the seating into the page's Halls column, the Desks row, how labels, dates and times are written, the "Points each" column, and lining up the columns. Scripts audit the printed page for those sessions, a school and a university, with a recount of their own.
+- The rest of EXTRA TIME: adding the time to the period's start for Finishes, writing both cells, the order of the rows, and that none is there twice. The same scripts work out the whole table for themselves.
+- Telling the Python and the chain swaps which periods extra time rules out. Generated timetables are compared with the check.
 - That the Python finds a draft. It's a heuristic, and on a very tight session it may give up though a timetable exists.
 - That fixing every paper as in a valid timetable gives that timetable, and that a few fixed papers cost little.
 - That chain swaps and trades keep the rules and lower the score, and that the search makes use of its tries. They needn't find the best timetable there is.
