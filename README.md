@@ -83,20 +83,22 @@ Neither the Python nor the chain search is proved, so **their timetables are che
 - Every group in the file has at least two different papers, and no hall has a name that's recognized as a total.
 - Each paper has the spans and the length that `--when` and `--lengths` give it, each hall has the spans that `--closed` gives it, and none has any others.
 - Each student in `--extra` has their row's percent, once, and nobody else has extra time.
-- So in a timetable that passes the check, two papers that are listed for one student never overlap by the clock, two that are listed for one group are in the same period, and no paper is in a period that its `--when` rows or its length rule out. A hall's desks don't count in a period that overlaps one of its `--closed` rows. A student in `--extra` can use all of their extra time in each paper, and finish by the time that their next one starts.
+- A hall's desks don't count in a period that overlaps one of its `--closed` rows.
+- So in a timetable that passes the check, no student's papers overlap, even if they use all of their extra time. Each group's papers are in one period, and no paper is in a period that its `--when` rows or its length rule out.
 
-**Proved, from the session to the plan:**
+**Proved, from the session to the plan.** The plan is the draft and the two timetables that are made from it. These rules don't promise that one is found. Desks are counted by period, so they leave out a student whose extra time runs on into the next period.
 - The check passes exactly the timetables in which every paper has one of the periods, no student has two exams at once, counting their extra time, no period needs more desks than its open halls have, papers that must run together do, and each paper's period meets its limits. A timetable that hasn't passed it is never printed.
-- The time that a student gets is the paper's length plus their percentage of it, rounded up by less than a minute. The plan is the one for no extra time, unless its published timetable would have an overlap. Only the published timetable is sure to have none, so the hardship table's other two columns may be for ones that do.
+- The time that a student gets is the paper's length plus their percentage of it, rounded up by less than a minute.
+- Extra time changes the plan only if the timetable that would be published runs it into a student's next exam. The hardship table's other two columns may score timetables that do have such an overlap.
 - For the draft and for both timetables, the recount's score and its count of each burden are as they're defined at the end of src/hardship.stet.
 - The request that's sent to the Python has all of the session's enrollments, groups and days, each period's open desks and each paper's allowed periods, and both stages start from the draft that it returned.
-- The published timetable has the lower total of the two, so never a higher one than the timetable that the Python returned.
+- The published timetable has the lower total of the two, so it's never harder than the old timetable on the same page. If extra time makes it plan again, that's the second run's old timetable, and the first run's may have scored less.
 - Each of a period's papers is seated once, every candidate has a desk, nobody is seated in a closed hall, and each hall's total is what was seated there and no more than its desks.
 
-**Proved, of the page.** This stops at the text of each cell, before the columns are lined up.
+**Proved, of the page.** This stops at the text of each cell. Printing the tables from those cells is only tested.
 - Every paper is listed, with its period in the published timetable and its number of candidates, and no row says otherwise.
 - Each hall total is what the published timetable's seating puts in that hall in that period, and no more than the hall's desks. It reads `closed` instead just when the hall is closed. Each period's row ends with their sum.
-- EXTRA TIME has a row for each exam of each student with extra time, in that paper's published period, and no other rows. Its Minutes and Finishes are written from that student's time for that paper.
+- EXTRA TIME has a row for each exam of each student with extra time, in that paper's published period, and no other rows. That its Minutes and Finishes are right is only tested.
 - Each count and total in the hardship table is true of the timetable that its column names.
 - The last line names the timetable that was published, and the points that it says were saved are the difference between the two scores.
 
@@ -106,7 +108,7 @@ Neither the Python nor the chain search is proved, so **their timetables are che
 - Which spellings look alike, including numbers with leading zeros, and which halls' names are totals. NOTES.md has the rules.
 - Refusing a header that's repeated among the enrollments, and a cell under a blank heading.
 - Handing the request on to the old module, in src/old_timetabler.py. On 300 small, tight sessions, each with and without limits, and half of them with extra time, a script compares the page with that module's own answer. The old timetable wins some of those, the new one wins others, and the rest are ties.
-- Copying the seating into the page's Halls column, the Desks row, how labels, dates and times are written, the "Points each" column, and lining up the columns. Scripts audit the printed page for those sessions, a school and a university, with a recount of their own.
+- Copying the seating into the page's Halls column, the Desks row, how labels, dates and times are written, the "Points each" column, and printing every table with its columns lined up. Scripts audit the printed page for those sessions, a school and a university, with a recount of their own.
 - The rest of EXTRA TIME: adding the time to the period's start for Finishes, writing both cells, the order of the rows, and that none is there twice. The same scripts work out the whole table for themselves.
 - Telling the Python and the chain swaps which periods extra time rules out. Generated timetables are compared with the check.
 - That the Python finds a draft. It's a heuristic, and on a very tight session it may give up though a timetable exists.
