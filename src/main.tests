@@ -149,6 +149,20 @@ test "a number with and without its leading zeros isn't taken for two names" wit
   })
 }
 
+test "another apostrophe or dash doesn't make another student or paper" with scenarios {
+  with_tool(() => {
+    (rows, both) = each(
+      ("O'Neil,Art\nO’Neil,Maths\n", "'O'Neil' and 'O<U+2019>Neil'"),
+      ("Ann-Marie,Art\nAnn–Marie,Maths\n", "'Ann-Marie' and 'Ann<U+2013>Marie'"),
+      ("Ann,Maths-1\nBob,Maths–1\n", "'Maths-1' and 'Maths<U+2013>1'"),
+    )
+
+    problem = "{both} look like one name; spell them the same, or make them differ more"
+    expect run_on([("enrollments", "student,paper\n{rows}")])
+      == refusal(2, "enrollments: {problem}")
+  })
+}
+
 test "the header of a second export isn't taken for an enrollment" with scenarios {
   with_tool(() => {
     expect run_on([("enrollments", "student,paper\nAnn,Art\n\u{feff}Paper,Student\nBio,Ann\n")])
