@@ -342,6 +342,9 @@ table Invisible    | text: Str {
   null             | "\u{0}"
 }
 
+const apostrophes = "'‘’ʼ"
+const dashes = "-\u{2010}\u{2011}\u{2012}\u{2013}\u{2014}\u{2015}\u{2212}"
+
 // Changes after which a person would still read the same name.
 type Respelling =
   | hide(Invisible, u8)
@@ -352,6 +355,8 @@ type Respelling =
   | no_break_space
   | tab
   | wide_digit
+  | apostrophe(u8)
+  | dash(u8)
 
 fn Respelling.apply(self, name: Str) -> Text {
   match self {
@@ -366,7 +371,15 @@ fn Respelling.apply(self, name: Str) -> Text {
     :no_break_space => name.replace(" ", "\u{a0}")
     :tab => name.replace(" ", "\t")
     :wide_digit => name.replace("7", "\u{ff17}")
+    :apostrophe(pick) => retyped(name, apostrophes, pick)
+    :dash(pick) => retyped(name, dashes, pick)
   }
+}
+
+// Puts one of the `forms` in place of all of them.
+fn retyped(name: Str, forms: Str, pick: u8) -> Text {
+  chars = forms.char_list()
+  unicode.split_where(name, char => chars.has(char)).join("{chars[Int(pick) % chars.size]}")
 }
 
 // A file for each column of names. The two to fill in, $1 and $2, aren't on neighboring rows.
@@ -385,12 +398,24 @@ test "no column takes two spellings of a name for two names, and either will do 
   column: NameColumn,
   changes: List<Respelling>,
 ) {
-  name = each("Zoë Lee 7", "ab7", "Οδός 7", "한국어 7")
+  name = each("Zoë Lee 7", "Jo-Ann O'Dea 7", "ab7", "Οδός 7", "한국어 7")
   var respelled = Text(name)
   for change in changes.first_items(6) { respelled = change.apply(respelled) }
 
   if respelled != name { expect not column.accepts(name, respelled) }
   expect column.accepts(respelled, "{name}8")
+}
+
+test "no column has two forms of one character, and any of them will do by itself" {
+  column = each(NameColumn.all)
+  forms = each(apostrophes, dashes)
+  for one in forms.chars {
+    for other in forms.chars {
+      if one != other { expect not column.accepts("A{one}b", "A{other}b") }
+    }
+
+    expect column.accepts("A{one}b", each("Ab", "A b", "A.b"))
+  }
 }
 
 test "no column has two numbers that differ only in leading zeros, and either will do by itself" (
