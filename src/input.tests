@@ -414,7 +414,7 @@ test "no column has two forms of one character, and any of them will do by itsel
       if one != other { expect not column.accepts("A{one}b", "A{other}b") }
     }
 
-    expect column.accepts("A{one}b", each("Ab", "A b", "A.b"))
+    for another in ["Ab", "A b", "A.b"] { expect column.accepts("A{one}b", another) }
   }
 }
 
@@ -476,7 +476,8 @@ test "a hall is refused if its name has the word total or totals, in any case" {
 }
 
 test "a hall may have total in a longer word, and other names may be Total" {
-  hall = each("Totality Room", "Subtotal", "Totalsum", "Totalé", "E\u{301}total", "To tal")
+  hall =
+    each("Totality Room", "Subtotal", "Totalsum", "Totalé", "E\u{301}total", "To tal", "Totalʼa")
   expect complaint(:halls, "hall,desks\n{hall},3\n") == "nothing"
   expect complaint(:enrollments, valid_files().enrollments + "Total,Total\n") == "nothing"
   expect complaint(:together, "group,paper\nTotal,Latin\nTotal,Greek\n") == "nothing"

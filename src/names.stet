@@ -16,14 +16,29 @@ fn has_letter_or_number(name: Str) -> Bool {
 }
 
 // Returns the same text for names that differ only in case, in spacing, in invisible characters, in
-// how a letter was typed, or in a number's leading zeros.
+// how a letter was typed, in the form of an apostrophe or a dash, or in a number's leading zeros.
 pub fn appearance(name: Str) -> Text {
+  var key = ""
+  for char in normalized(name).chars { key.push_char(plain_form(char)) }
+  without_leading_zeros(key)
+}
+
+fn plain_form(char: Char) -> Char {
+  match char {
+    '‘' | '’' | 'ʼ' => '\''
+    '\u{2010}'..='\u{2015}' | '\u{2212}' => '-'
+    else => char
+  }
+}
+
+// Evens out case, spacing, invisible characters and how letters were typed.
+fn normalized(name: Str) -> Text {
   var visible = ""
   for char in name.chars {
     if not is_invisible(char) { visible.push_char(char) }
   }
 
-  without_leading_zeros(unicode.words(unicode.name_key(unicode.nfkc(visible))).join(" "))
+  unicode.words(unicode.name_key(unicode.nfkc(visible))).join(" ")
 }
 
 // A spreadsheet drops these from a name that's all digits. Any other name is left as it is.
@@ -43,9 +58,9 @@ fn is_invisible(char: Char) -> Bool {
 }
 
 // A word is a run of letters, and `word` has to be in lower case. The name is tried both as it was
-// typed and as it appears, since an invisible character can either split a word or part two.
+// typed and normalized, since an invisible character can either split a word or part two.
 pub fn has_word(name: Str, word: Str) -> Bool {
-  [unicode.name_key(name), appearance(name)].any(
+  [unicode.name_key(name), normalized(name)].any(
     text => unicode.split_where(text, char => not unicode.is_letter(char)).has(word)
   )
 }
