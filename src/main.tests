@@ -163,6 +163,25 @@ test "another apostrophe or dash doesn't make another student or paper" with sce
   })
 }
 
+test "a Turkish name in capitals isn't another student or hall" with scenarios {
+  with_tool(() => {
+    (source, rows, both) = each(
+      ("enrollments", "Yılmaz,Art\nYILMAZ,Maths", "'Y<U+0131>lmaz' and 'YILMAZ'"),
+      ("enrollments", "Yılmaz,Art\nYilmaz,Maths", "'Y<U+0131>lmaz' and 'Yilmaz'"),
+      ("enrollments", "Ali,Art\nALİ,Maths", "'Ali' and 'AL<U+0130>'"),
+      ("halls", "Sınıf 1,1\nSINIF 1,1", "'S<U+0131>n<U+0131>f 1' and 'SINIF 1'"),
+      ("halls", "Ali Hall,1\nALİ HALL,1", "'Ali Hall' and 'AL<U+0130> HALL'"),
+    )
+
+    header = if source == "halls" { "hall,desks" } else { "student,paper" }
+    problem = "{both} look like one name; spell them the same, or make them differ more"
+    expect run_on([
+      ("enrollments", "student,paper\nAnn,Art\nBob,Art"),
+      (source, "{header}\n{rows}"),
+    ]) == refusal(2, "{source}: {problem}")
+  })
+}
+
 test "the header of a second export isn't taken for an enrollment" with scenarios {
   with_tool(() => {
     expect run_on([("enrollments", "student,paper\nAnn,Art\n\u{feff}Paper,Student\nBio,Ann\n")])
