@@ -344,6 +344,7 @@ table Invisible    | text: Str {
 
 const apostrophes = "'‘’ʼ"
 const dashes = "-\u{2010}\u{2011}\u{2012}\u{2013}\u{2014}\u{2015}\u{2212}"
+const forms_of_i = "iıIİ"
 
 // Changes after which a person would still read the same name.
 type Respelling =
@@ -357,6 +358,7 @@ type Respelling =
   | wide_digit
   | apostrophe(u8)
   | dash(u8)
+  | letter_i(u8)
 
 fn Respelling.apply(self, name: Str) -> Text {
   match self {
@@ -373,6 +375,7 @@ fn Respelling.apply(self, name: Str) -> Text {
     :wide_digit => name.replace("7", "\u{ff17}")
     :apostrophe(pick) => retyped(name, apostrophes, pick)
     :dash(pick) => retyped(name, dashes, pick)
+    :letter_i(pick) => retyped(name, forms_of_i, pick)
   }
 }
 
@@ -398,7 +401,7 @@ test "no column takes two spellings of a name for two names, and either will do 
   column: NameColumn,
   changes: List<Respelling>,
 ) {
-  name = each("Zoë Lee 7", "Jo-Ann O'Dea 7", "ab7", "Οδός 7", "한국어 7")
+  name = each("Zoë Lee 7", "Jo-Ann O'Dea 7", "İpek Işık 7", "ab7", "Οδός 7", "한국어 7")
   var respelled = Text(name)
   for change in changes.first_items(6) { respelled = change.apply(respelled) }
 
@@ -408,7 +411,7 @@ test "no column takes two spellings of a name for two names, and either will do 
 
 test "no column has two forms of one character, and any of them will do by itself" {
   column = each(NameColumn.all)
-  forms = each(apostrophes, dashes)
+  forms = each(apostrophes, dashes, forms_of_i)
   for one in forms.chars {
     for other in forms.chars {
       if one != other { expect not column.accepts("A{one}b", "A{other}b") }

@@ -5,3 +5,26 @@ test "names that a person would tell apart are different, and a name may be repe
   ]
   expect find_look_alikes(names + names) is none
 }
+
+// In Turkish, the capital of i is İ, and the small letter of I is ı.
+fn in_every_case(name: Str) -> List<Text> {
+  [
+    unicode.upper(name),
+    unicode.lower(name),
+    unicode.upper(name.replace("i", "İ")),
+    unicode.lower(name.replace("I", "ı").replace("İ", "i")),
+  ]
+}
+
+test "every letter looks like itself in another case, with or without an accent" {
+  accent = each("", "\u{301}", "\u{307}", "\u{328}")
+  for code in u32(0)..0x20000 {
+    letter = Char.of(code) else continue
+    if unicode.upper_char(letter) == unicode.lower_char(letter) { continue }
+
+    name = "a{letter}{accent}b"
+    for other in in_every_case(name) + in_every_case(unicode.nfd(name)) {
+      expect (name, appearance(other)) == (name, appearance(name))
+    }
+  }
+}
