@@ -35,7 +35,7 @@
 - The same files and options always give the same timetable.
 - Two exams are back to back if their periods are neighbors on one day, however long the break between them.
 - Rows are matched by name, once the plain spaces and tabs around it are dropped. Two students with one name are one student, so use candidate numbers.
-- Two names in one column are refused if they differ only in case, in the kind or number of spaces between words, in invisible characters, or in how a letter was typed (an accent as one character or two, a full-width digit). For this, `'`, `‘`, `’` and `ʼ` are one character, and `-`, U+2010 to U+2015 and U+2212 are another. Either name alone is fine, and is printed as written. `ONeil` and `O'Neil` are two names.
+- Two names in one column are refused if they differ only in case, in the kind or number of spaces between words, in invisible characters, or in how a letter was typed (an accent as one character or two, a full-width digit). For this, `'`, `‘`, `’` and `ʼ` are one character, `-`, U+2010 to U+2015 and U+2212 are another, and `i`, `ı`, `I` and `İ` are one letter. Either name alone is fine, and is printed as written. `ONeil` and `O'Neil` are two names.
 - A repeated enrollment counts once, wholly blank columns and extra columns with headings are ignored, and periods may be listed in any order.
 - Groups that have a paper in common all run together. If a student takes two papers that must run together, there's no timetable, and the message names the student.
 - These are refused: a file of enrollments with none in it, a name that's blank or only marks (a ditto mark, a dash), a group's paper that nobody takes, a hall that's listed twice, periods that overlap, and a period that doesn't end later on the day that it starts.

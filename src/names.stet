@@ -16,10 +16,19 @@ fn has_letter_or_number(name: Str) -> Bool {
 }
 
 // Returns the same text for names that differ only in case, in spacing, in invisible characters, in
-// how a letter was typed, in the form of an apostrophe or a dash, or in a number's leading zeros.
+// how a letter was typed, in the form of an apostrophe, a dash or an i, or in a number's leading
+// zeros.
 pub fn appearance(name: Str) -> Text {
-  var key = ""
-  for char in normalized(name).chars { key.push_char(plain_form(char)) }
+  var key = "", base: Char = ' '
+  for char in unicode.nfd(normalized(name)).chars {
+    plain = plain_form(char)
+    if unicode.category(char) != :nonspacing_mark { base = plain }
+
+    // İ has become an i and this dot, perhaps with another accent between them.
+    if base == 'i' and char == '\u{307}' { continue }
+    key.push_char(plain)
+  }
+
   without_leading_zeros(key)
 }
 
@@ -27,6 +36,7 @@ fn plain_form(char: Char) -> Char {
   match char {
     '‘' | '’' | 'ʼ' => '\''
     '\u{2010}'..='\u{2015}' | '\u{2212}' => '-'
+    'ı' => 'i'
     else => char
   }
 }
