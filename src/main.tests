@@ -593,6 +593,30 @@ test "nothing is published if extra time has to run into a next exam" with scena
   })
 }
 
+// Ann's papers overlap too at first, but they could change places.
+test "two fixed papers that leave no room for extra time are named, with their student"
+    with scenarios {
+  with_tool(() => {
+    when = """
+      paper,rule,from,to
+      Art,only,2027-05-10 09:00,2027-05-10 11:00
+      Bio,only,2027-05-10 11:15,2027-05-10 13:15
+      """
+
+    files = [
+      ("enrollments", "student,paper\nAnn,Chem\nAnn,Drama\nZoe,Art\nZoe,Bio\n"),
+      ("periods", "date,start,end\n2027-05-10,09:00,11:00\n2027-05-10,11:15,13:15\n"),
+      ("when", when),
+      ("lengths", "paper,minutes\nDrama,60\n"),
+    ]
+
+    expect run_with_extra("Ann,25\nZoe,25\n", files, " --when when --lengths lengths") == refusal(
+      1,
+      "no timetable is possible: Zoe's extra time in Art, which can run only in 2027-05-10 09:00-11:00, would run into Bio, which can run only in 2027-05-10 11:15-13:15",
+    )
+  })
+}
+
 const extra_time: [u8] = embed "../test/extra_time.out"
 
 test "EXTRA TIME shows when a listed student finishes" with scenarios {

@@ -1,9 +1,12 @@
 #!/usr/bin/env python3
 """Runs the built program, $PROGRAM, on 30,000 students and 1,500 papers, and audits each page.
 
-It's run as it is, with limits, and with extra time.
+It's run as it is, with limits, with extra time, and with two fixed papers that leave no room for that.
 """
 
+import dataclasses
+import os
+import subprocess
 import sys
 
 sys.dont_write_bytecode = True
@@ -21,3 +24,15 @@ limited.audit(limited.run())
 stretched = schools.with_extra(session, share=1, seed=1)
 assert stretched.has_overlap(timetable)
 stretched.audit(stretched.run())
+
+# A search would take minutes to give up on this, and the reason is found in about a second.
+periods = [(date, "11:15", "13:15") if start == "12:00" else (date, start, end) for date, start, end in session.periods]
+fixed = {"C031-11": 0, "C031-10": 1}
+cramped = dataclasses.replace(session, periods=periods, extra=[(f"S{n}", 25) for n in range(3000)]).fixing(fixed, fixed)
+run = subprocess.run([os.environ["PROGRAM"], *cramped.write()], capture_output=True, text=True, timeout=30)
+assert (run.returncode, run.stdout) == (1, ""), run
+assert run.stderr == (
+    "spread-exams: no timetable is possible: S920's extra time in C031-11, which can run only in 2027-05-10 09:00-11:00, "
+    "would run into C031-10, which can run only in 2027-05-10 11:15-13:15\n"
+), run
+assert set(fixed) <= set(session.enrollments["S920"])
