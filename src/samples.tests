@@ -66,6 +66,17 @@ pub fn session_of(
   }
 }
 
+pub fn all_papers(session: Session) -> List<Size> {
+  List.filled_by(session.papers.size, paper => paper)
+}
+
+// Returns the session with these papers fixed where the timetable has them.
+pub fn fixing(session: Session, papers: [Size], period_of: [Size]) -> Session {
+  var limits = copy session.limits
+  for paper in papers { limits[paper].only = [span_of(session.periods[period_of[paper]])] }
+  Session { ..session, limits }
+}
+
 // Returns the timetable after all the papers of two periods have changed places.
 pub fn exchanged(period_of: [Size], first: Size, second: Size) -> List<Size> {
   period_of.map(period => if period == first {

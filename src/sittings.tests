@@ -1,4 +1,7 @@
-import ./samples { random_limited_session, session_of }
+import random
+import ./extra_time { Allowance, find_overlap }
+import ./samples { all_papers, fixing, random_extra_session, random_limited_session, session_of }
+import ./session { Student }
 
 test "groups with a paper in common are one sitting" {
   session = session_of([[0], [5]], days: [0], together: [[1, 2], [3, 4], [4, 2]])
@@ -55,6 +58,63 @@ expect find_obstacle(session_of([[0], [1], [2]], days: [0, 1, 2], halls: [1], cl
   == "the exams need 3 desks in all, and the periods have 2"
 
 test "a session that has a timetable is never called impossible" (seed: u32) {
-  (session, _) = random_limited_session(seed)
+  (session, period_of) = each(random_limited_session(seed), random_extra_session(seed))
   expect find_obstacle(session) is none
+  expect find_obstacle(fixing(session, all_papers(session), period_of)) is none
+}
+
+test "fixed papers are blamed just when they leave no room for extra time, and never any others" (
+  seed: u32,
+) {
+  (drawn, period_of) = random_extra_session(seed)
+  var rng = random.new(seed)
+  fixed = all_papers(drawn).filter(_ => rng.chance(0.7))
+  extra = List.filled_by(drawn.students.size, student => Allowance {
+    student,
+    percent: rng.between(1, 100),
+  })
+
+  session = Session { ..fixing(drawn, fixed, period_of), extra }
+
+  sitting_of = Sittings(session).of_paper
+  var true_reasons = List<Text>()
+  for allowance in extra {
+    student = session.students[allowance.student]
+    stuck =
+      student.papers.filter(paper => fixed.any(other => sitting_of[other] == sitting_of[paper]))
+    for paper in stuck {
+      for next in stuck.filter(other => period_of[paper] < period_of[other]) {
+        alone = Session {
+          ..session,
+          students: [Student { ..student, papers: [paper, next] }],
+          extra: [Allowance { ..allowance, student: 0 }],
+        }
+
+        if find_overlap(alone, period_of) is none { continue }
+        both =
+          [paper, next].map(at => "P{at}, which can run only in {session.periods[period_of[at]]}")
+        true_reasons.push("{student.name}'s extra time in {both[0]}, would run into {both[1]}")
+      }
+    }
+  }
+
+  if find_obstacle(session) is some(reason) {
+    expect true_reasons.has(reason)
+  } else {
+    expect true_reasons == []
+  }
+}
+
+// The periods start two hours apart, and 33% on 90 minutes gives just two hours.
+test "closed halls can fix papers too, and extra time may end just as the next one starts" {
+  (percent, is_impossible) = each((33, false), (34, true))
+  session = session_of(
+    [[0, 1], [0]],
+    days: [0, 0],
+    halls: [1, 1],
+    only: [(1, 1)],
+    closed: [(0, 1)],
+    extra: [(0, percent)],
+  )
+  expect (find_obstacle(session) is not none) == is_impossible
 }
