@@ -52,7 +52,7 @@
 - A paper that has a length needs a period at least that long. Papers that run together need one period that suits them all.
 - A hall is closed for the whole of each period that overlaps any of its spans. Its hall total then reads `closed`, and the Desks row still has all of its desks.
 - Fixing every paper as in a valid timetable gives that timetable, and a few fixed papers mustn't cripple the search.
-- No timetable is possible if a paper, with any that run with it, has no period that's allowed, long enough and has enough open desks. The message names those papers. Nor is one possible if two papers that share a student each have just one such period, and it's the same one. The message names both, and the student. Only the first reason that's found is given.
+- No timetable is possible if a paper, with any that run with it, has no period that's allowed, long enough and has enough open desks. The message names those papers. Nor is one possible if two papers that share a student each have just one such period, and it's the same one. Nor if they each have just one, and the student's extra time in one would run into the other. The message names both, and the student, and comes before any search. Only the first reason that's found is given.
 - In the files of limits, a repeated row counts once and a header alone is fine. These are refused: a paper that nobody takes, a hall that isn't among the halls, a rule that isn't exactly `only` or `never`, a blank or malformed date or time, a span that doesn't end after it starts or that overlaps no period, minutes that aren't a whole number from 1 to 1440, and two different lengths for one paper.
 - Extra time is a percentage of the paper's `--lengths` minutes, or else of its period's length, rounded up to a whole minute. It may run past the period's end, and may end just as the student's next exam starts. Limits, desks and hardship go by the periods.
 - `--extra` leaves the timetable and the hardship table as they are without it, unless that timetable would run someone's extra time into their next exam. Then all three stages are run again with that ruled out, which can change the whole timetable, and the old timetable is the one from that run. If its draft gives up, the exit code is 1, and the message names a student and two papers that overlapped.

@@ -25,7 +25,7 @@ pub fn time_allowed(limits: Limits, period: Period, percent: Percent) -> Duratio
 
 // Returns true if a candidate who sits the paper in period `at` is still writing when the later
 // period `next` starts.
-fn runs_into(session: Session, paper: Size, percent: Percent, at: Size, next: Size) -> Bool {
+pub fn runs_into(session: Session, paper: Size, percent: Percent, at: Size, next: Size) -> Bool {
   if next <= at { return false }
 
   period = session.periods[at]

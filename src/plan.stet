@@ -82,6 +82,8 @@ pub fn make_plan(session: Session, tries: Size) -> Plan {
     }
   }
 
+  if find_obstacle(session) is some(reason) { fail PlanError.impossible(reason) }
+
   usual = run_stages(session.without_extra_time(), tries)
   overlap = find_overlap(session, usual.published().period_of) else return usual
   run_stages(session, tries) catch :no_draft { fail PlanError.no_room_for_extra_time(overlap) }
@@ -135,8 +137,6 @@ fn run_stages(session: Session, tries: Size) -> Plan {
       total_hardship(session, result.chain_swaps.period_of),
     )
   }
-
-  if find_obstacle(session) is some(reason) { fail PlanError.impossible(reason) }
 
   request = Request(session)
   drafted = ask_python(() => OldTimetabler.draft(request))

@@ -92,7 +92,11 @@ test "with no room for extra time there's no plan, and an overlap is given as an
 }
 
 test "a plainly impossible session is explained before Python is asked" {
-  expect make_plan(session_of([[0, 1]], days: [0]), tries) fails :impossible(_)
+  session = each(
+    session_of([[0, 1]], days: [0]),
+    session_of([[0, 1]], days: [0, 0, 1], only: [(0, 0), (1, 1)], extra: [(0, 50)]),
+  )
+  expect make_plan(session, tries) fails :impossible(_)
   expect OldTimetabler.draft never called
 }
 

@@ -73,7 +73,10 @@ pub fn all_papers(session: Session) -> List<Size> {
 // Returns the session with these papers fixed where the timetable has them.
 pub fn fixing(session: Session, papers: [Size], period_of: [Size]) -> Session {
   var limits = copy session.limits
-  for paper in papers { limits[paper].only = [span_of(session.periods[period_of[paper]])] }
+  for paper in papers {
+    limits[paper].only = [span_of(session.periods[period_of[paper]])]
+  }
+
   Session { ..session, limits }
 }
 

@@ -1,6 +1,7 @@
 // A sitting is a paper, with all the papers that must run together with it. Timetables are searched
 // for by moving whole sittings.
 import graph
+import ./extra_time { runs_into }
 import ./session { Session }
 
 pub data Sittings { of_paper: List<Size>, count: Size }
@@ -77,7 +78,7 @@ pub fn find_obstacle(session: Session) -> Text? {
     return "the exams need {sizes.sum()} desks in all, and the periods have {open}"
   }
 
-  none
+  find_fixed_overlap(session, sittings)
 }
 
 // Looks for a sitting that no period suits, and then for a student who has two exams that only one
@@ -90,12 +91,7 @@ fn find_conflicting_limits(session: Session, sittings: Sittings) -> Text? {
     return "{names} has no period that's allowed, is long enough and has {desks}"
   }
 
-  sole_period: List<Size?> = suits.map(periods => if periods.count(it_suits => it_suits) == 1 {
-    periods.find(true)
-  } else {
-    none
-  })
-
+  sole_period = sole_periods(suits)
   for student in session.students {
     for at, paper in student.papers {
       period = sole_period[sittings.of_paper[paper]] else continue
@@ -108,6 +104,36 @@ fn find_conflicting_limits(session: Session, sittings: Sittings) -> Text? {
   }
 
   none
+}
+
+// Looks for a student whose extra time runs from one exam into another, when neither can move.
+fn find_fixed_overlap(session: Session, sittings: Sittings) -> Text? {
+  sole_period = sole_periods(sittings.suitability(session))
+  for allowance in session.extra {
+    student = session.students[allowance.student]
+    for paper in student.papers {
+      at = sole_period[sittings.of_paper[paper]] else continue
+      for next in student.papers {
+        next_at = sole_period[sittings.of_paper[next]] else continue
+        if runs_into(session, paper, allowance.percent, at, next_at) {
+          first = "{session.papers[paper]}, which can run only in {session.periods[at]}"
+          second = "{session.papers[next]}, which can run only in {session.periods[next_at]}"
+          return "{student.name}'s extra time in {first}, would run into {second}"
+        }
+      }
+    }
+  }
+
+  none
+}
+
+// Returns each sitting's period, if just one suits it.
+fn sole_periods(suits: [List<Bool>]) -> List<Size?> {
+  suits.map(periods => if periods.count(it_suits => it_suits) == 1 {
+    periods.find(true)
+  } else {
+    none
+  })
 }
 
 fn names_in(session: Session, sittings: Sittings, sitting: Size) -> List<Text> {
