@@ -721,3 +721,40 @@ test "extra time that would run overnight into a next exam changes the timetable
       """)
   })
 }
+
+// Each word has one student's papers, a letter for each. There are three periods, and one hall.
+fn write_tight_session(students: Str, desks: Int) {
+  var rows = "student,paper\n"
+  for number, papers in students.words().list() {
+    for paper in papers.chars { rows.add("s{number},{paper}\n") }
+  }
+
+  times = "2027-05-10,09:00,11:00\n2027-05-10,11:15,13:15\n2027-05-11,09:00,11:00\n"
+  scenarios.write_file("enrollments", rows)
+  scenarios.write_file("periods", "date,start,end\n{times}")
+  scenarios.write_file("halls", "hall,desks\nHall,{desks}\n")
+}
+
+test "the old timetable is published if it has room for extra time and no other is found"
+    with scenarios {
+  with_tool(() => {
+    write_tight_session("JAE AD AH H FBN DM HE DG CL KLI FL EM MEF", desks: 10)
+    scenarios.write_file("extra", "student,percent\ns7,25\n")
+    outcome = run_command("enrollments periods halls --extra extra")
+    expect outcome.stderr == "" and outcome.exit_code == 0
+    totals = outcome.stdout.lines().first_where(line => line.starts_with("Total score"))
+    expect totals.map(line => line.words().list()) == some(["Total", "score", "83", "83", "83"])
+  })
+}
+
+const room_for_extra_time: [u8] = embed "../test/room_for_extra_time.out"
+
+test "every column of hardship is then for a timetable that has room" with scenarios {
+  with_tool(() => {
+    write_tight_session("C G EGJ IJ EFC ABH AG DH D AG KH KB EFH C K H", desks: 10)
+    scenarios.write_file("lengths", "paper,minutes\nC,90\nG,90\n")
+    scenarios.write_file("extra", "student,percent\ns9,25\ns7,25\ns10,25\n")
+    expect run_command("enrollments periods halls --lengths lengths --extra extra")
+      == CommandResult { stdout: room_for_extra_time.utf8_lossy() }
+  })
+}
