@@ -1,4 +1,5 @@
 import glue
+import ./extra_time { Allowance }
 import ./samples { random_extra_session, random_limited_session, random_session, session_of }
 
 const tries = 1000
@@ -67,6 +68,42 @@ test "extra time leaves the plan as it is, unless the published timetable would 
   for stage in [plan.draft, plan.single_moves, plan.chain_swaps] {
     expect find_breach(session, stage.period_of) is none
     expect plan.published().hardship.score() <= stage.hardship.score()
+  }
+}
+
+// The second draft seldom gives up by itself, so `answer_next` makes it.
+test "if a timetable made without extra time has room for it, one that's no harder is published" (
+  seed: u32,
+) {
+  (session, drafted) = random_extra_session(seed)
+  plain = session.without_extra_time()
+  start = each(some(drafted), OldTimetabler.draft(Request(plain))) else return
+  OldTimetabler.draft.answer_next(some(start))
+  usual = make_plan(plain, tries)
+
+  // Each student in turn gets double time, so that any of the three may have room, or none.
+  for student in 0..session.students.size {
+    longer = Session { ..plain, extra: [Allowance { student, percent: 100 }] }
+    if find_breach(longer, usual.published().period_of) is none { continue }
+
+    OldTimetabler.draft.answer_next(some(start))
+    OldTimetabler.draft.answer_next(none)
+    with_room = [usual.draft, usual.single_moves, usual.chain_swaps].filter(
+      stage => find_breach(longer, stage.period_of) is none
+    )
+    if with_room.is_empty() {
+      expect make_plan(longer, tries) fails :no_room_for_extra_time(_)
+      continue
+    }
+
+    plan = make_plan(longer, tries)
+    for stage in with_room {
+      expect plan.published().hardship.score() <= stage.hardship.score()
+    }
+
+    for stage in [plan.draft, plan.single_moves, plan.chain_swaps] {
+      expect find_breach(longer, stage.period_of) is none
+    }
   }
 }
 
