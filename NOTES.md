@@ -1,8 +1,7 @@
 # Notes
 
 ## Open questions
-- What should happen when extra time would run into the same student's next exam? The ticket doesn't say. Nobody may start late or lose any time, and rule 1 forbids the overlap, so the session is planned again to keep those papers apart. If the school would rather keep the timetable and start that student late, that needs a ticket.
-- A student whose extra time runs into the next period still needs a desk then, perhaps in a hall that's full or closed. The ticket says that desks and limits go by the periods, so that desk isn't counted. Is that meant?
+None.
 
 ## Rules that must always hold
 1. No student has two exams at once, counting their extra time.
@@ -54,8 +53,9 @@
 - Fixing every paper as in a valid timetable gives that timetable, and a few fixed papers mustn't cripple the search.
 - No timetable is possible if a paper, with any that run with it, has no period that's allowed, long enough and has enough open desks. The message names those papers. Nor is one possible if two papers that share a student each have just one such period, and it's the same one. Nor if they each have just one, and the student's extra time in one would run into the other. The message names both, and the student, and comes before any search. Only the first reason that's found is given.
 - In the files of limits, a repeated row counts once and a header alone is fine. These are refused: a paper that nobody takes, a hall that isn't among the halls, a rule that isn't exactly `only` or `never`, a blank or malformed date or time, a span that doesn't end after it starts or that overlaps no period, minutes that aren't a whole number from 1 to 1440, and two different lengths for one paper.
-- Extra time is a percentage of the paper's `--lengths` minutes, or else of its period's length, rounded up to a whole minute. It may run past the period's end, and may end just as the student's next exam starts. Limits, desks and hardship go by the periods.
-- `--extra` leaves the timetable and the hardship table as they are without it, unless that timetable would run someone's extra time into their next exam. Then all three stages are run again with that ruled out, which can change the whole timetable, and the old timetable is the one from that run. If its draft gives up, the exit code is 1, and the message names a student and two papers that overlapped.
+- Extra time is a percentage of the paper's `--lengths` minutes, or else of its period's length, rounded up to a whole minute. It may run past the period's end, and may end just as the student's next exam starts. Limits, desks and hardship go by the periods, so a student who's still writing has no desk counted in the next one.
+- `--extra` leaves the timetable and the hardship table as they are without it, unless that timetable would run someone's extra time into their next exam. Then all three stages are run again with that ruled out, which can change the whole timetable, and the old timetable is the one from that run. Nobody starts late, and the page doesn't say that it was planned again.
+- If that second draft gives up, the least hard of the first run's three timetables that has room for everyone's extra time takes its place. What's published then scores no more, and all three columns of hardship are for timetables that have room. If none has room, the exit code is 1, and the message names a student and two papers that overlapped.
 - EXTRA TIME has its papers in TIMETABLE's order, and each paper's students in the order that `--extra` first lists them. A finish on a later day has its date, so midnight is the next day's `00:00`. If a period's length has seconds they're kept, as in `113m30s` under Minutes and `10:53:30` under Finishes.
 - In `--extra`, a repeated row counts once, and a header alone leaves the page as it is without the option. These are refused: a student who isn't among the enrollments, a percent that isn't a whole number from 1 to 100, and two different percents for one student.
 - If the Python fails or returns a timetable that breaks a rule, nothing is published, since there's no old score to beat.

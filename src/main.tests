@@ -735,7 +735,7 @@ fn write_tight_session(students: Str, desks: Int) {
   scenarios.write_file("halls", "hall,desks\nHall,{desks}\n")
 }
 
-test "the old timetable is published if it has room for extra time and no other is found"
+test "the old timetable stands in for a draft that gives up, if it has room for extra time"
     with scenarios {
   with_tool(() => {
     write_tight_session("JAE AD AH H FBN DM HE DG CL KLI FL EM MEF", desks: 10)
@@ -743,7 +743,7 @@ test "the old timetable is published if it has room for extra time and no other 
     outcome = run_command("enrollments periods halls --extra extra")
     expect outcome.stderr == "" and outcome.exit_code == 0
     totals = outcome.stdout.lines().first_where(line => line.starts_with("Total score"))
-    expect totals.map(line => line.words().list()) == some(["Total", "score", "83", "83", "83"])
+    expect totals.map(line => line.words().list()) == some(["Total", "score", "83", "83", "74"])
   })
 }
 

@@ -67,7 +67,7 @@ pub fn make_plan(session: Session, tries: Size) -> Plan {
     }
   }
 
-  // It's the plan for no extra time if that has no overlap, and otherwise the one that avoids them.
+  // It's the plan for no extra time if that has no overlap, and otherwise one that avoids them.
   claim if succeeds {
     any run_stages(plain, usual_tries) returned usual {
       identical(plain, session.without_extra_time())
@@ -75,7 +75,7 @@ pub fn make_plan(session: Session, tries: Size) -> Plan {
         and if has_no_overlap(session, usual.published().period_of) {
           identical(result, usual)
         } else {
-          any run_stages(whole, more_tries) returned replanned {
+          any improve_draft(whole, _, more_tries) returned replanned {
             identical(whole, session) and more_tries == tries and identical(result, replanned)
           }
         }
@@ -86,10 +86,33 @@ pub fn make_plan(session: Session, tries: Size) -> Plan {
 
   usual = run_stages(session.without_extra_time(), tries)
   overlap = find_overlap(session, usual.published().period_of) else return usual
-  run_stages(session, tries) catch :no_draft { fail PlanError.no_room_for_extra_time(overlap) }
+  run_stages(session, tries) catch :no_draft {
+    start = best_with_room(session, usual) else fail PlanError.no_room_for_extra_time(overlap)
+    improve_draft(session, start.period_of, tries)
+  }
+}
+
+// Of a plan's three timetables, returns the least hard that has room for everyone's extra time.
+fn best_with_room(session: Session, plan: Plan) -> Scored? {
+  [plan.chain_swaps, plan.single_moves, plan.draft]
+    .filter(stage => find_overlap(session, stage.period_of) is none)
+    .min_by(stage => stage.hardship.score())
 }
 
 fn run_stages(session: Session, tries: Size) -> Plan {
+  // Python is asked about this session, and both stages start from the draft that it returned.
+  claim before OldTimetabler.draft(asked) { describes(asked, session) }
+  claim if succeeds {
+    any OldTimetabler.draft(_) returned some(drafted) { drafted == result.draft.period_of }
+  }
+
+  request = Request(session)
+  drafted = ask_python(() => OldTimetabler.draft(request))
+  improve_draft(session, drafted else fail PlanError.no_draft, tries)
+}
+
+fn improve_draft(session: Session, proposed: [Size], tries: Size) -> Plan {
+  claim if succeeds { result.draft.period_of == proposed }
   claim if succeeds { is_checked(session, result.published()) }
   claim if succeeds {
     is_checked(session, result.draft)
@@ -98,13 +121,7 @@ fn run_stages(session: Session, tries: Size) -> Plan {
   }
 
   // Python is asked about this session.
-  claim before OldTimetabler.draft(asked) { describes(asked, session) }
   claim before OldTimetabler.improve(asked, _) { describes(asked, session) }
-
-  // The draft is the one that Python returned.
-  claim if succeeds {
-    any OldTimetabler.draft(_) returned some(drafted) { drafted == result.draft.period_of }
-  }
 
   // The old timetable is the one that Python made from the draft.
   claim if succeeds {
@@ -138,11 +155,9 @@ fn run_stages(session: Session, tries: Size) -> Plan {
     )
   }
 
-  request = Request(session)
-  drafted = ask_python(() => OldTimetabler.draft(request))
-  proposed = drafted else fail PlanError.no_draft
   draft = check_and_score(session, proposed) catch breach { fail PlanError.bad_draft(breach) }
 
+  request = Request(session)
   improved = ask_python(() => OldTimetabler.improve(request, draft.period_of))
   single_moves = check_and_score(session, improved) catch breach {
     fail PlanError.bad_old_timetable(breach)
