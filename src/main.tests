@@ -758,3 +758,21 @@ test "every column of hardship is then for a timetable that has room" with scena
       == CommandResult { stdout: room_for_extra_time.utf8_lossy() }
   })
 }
+
+const fixed_in_place: [u8] = embed "../test/fixed_in_place.out"
+
+test "fixing papers where they were published gives a timetable" with scenarios {
+  with_tool(() => {
+    write_tight_session("FBK ID HBE FBK FK IAK B HGJ IJ GK", desks: 8)
+    scenarios.write_file(
+      "when",
+      """
+        paper,rule,from,to
+        J,only,2027-05-11 09:00,2027-05-11 11:00
+        H,only,2027-05-10 09:00,2027-05-10 11:00
+        """,
+    )
+    expect run_command("enrollments periods halls --when when")
+      == CommandResult { stdout: fixed_in_place.utf8_lossy() }
+  })
+}
