@@ -1,6 +1,10 @@
 import glue
 import ./extra_time { Allowance }
-import ./samples { random_extra_session, random_limited_session, random_session, session_of }
+import ./limits { Limits, Minutes }
+import ./samples {
+  fixing, random_extra_session, random_limited_session, random_session, session_of,
+  with_random_dates,
+}
 
 const tries = 1000
 
@@ -71,6 +75,12 @@ test "extra time leaves the plan as it is, unless the published timetable would 
   }
 }
 
+fn stages_with_room(session: Session, plan: Plan) -> List<Scored> {
+  [plan.draft, plan.single_moves, plan.chain_swaps].filter(
+    stage => find_breach(session, stage.period_of) is none
+  )
+}
+
 // The second draft seldom gives up by itself, so `answer_next` makes it.
 test "if a timetable made without extra time has room for it, one that's no harder is published" (
   seed: u32,
@@ -88,9 +98,7 @@ test "if a timetable made without extra time has room for it, one that's no hard
 
     OldTimetabler.draft.answer_next(some(start))
     OldTimetabler.draft.answer_next(none)
-    with_room = [usual.draft, usual.single_moves, usual.chain_swaps].filter(
-      stage => find_breach(longer, stage.period_of) is none
-    )
+    with_room = stages_with_room(longer, usual)
     if with_room.is_empty() {
       expect make_plan(longer, tries) fails :no_room_for_extra_time(_)
       continue
@@ -101,9 +109,7 @@ test "if a timetable made without extra time has room for it, one that's no hard
       expect plan.published().hardship.score() <= stage.hardship.score()
     }
 
-    for stage in [plan.draft, plan.single_moves, plan.chain_swaps] {
-      expect find_breach(longer, stage.period_of) is none
-    }
+    expect stages_with_room(longer, plan).size == 3
   }
 }
 
@@ -126,6 +132,90 @@ test "with no room for extra time there's no plan, and an overlap is given as an
     paper: 1,
     next: 0,
   })
+}
+
+// The real Python, but its draft gives up on any limits but these, as it seldom would by itself.
+// If `is_patient`, it only does that when there's extra time too.
+type Stumped { allowed: List<List<Bool>>, is_patient: Bool = false }
+
+Stumped is OldTimetabler {
+  fn draft(self, request: Request) -> List<Size>? {
+    is_spared = @is_patient and request.overruns.is_empty()
+    if request.allowed == @allowed or is_spared { OldTimetabler.draft(request) } else { none }
+  }
+
+  fn improve(self, request: Request, draft: [Size]) -> List<Size> {
+    OldTimetabler.improve(request, draft)
+  }
+}
+
+// Returns sessions with closed halls, or with extra time and long papers, but with no --when.
+fn undated_sessions(seed: u32) -> List<Session> {
+  (closed, _) = random_limited_session(seed)
+  (longer, period_of) = random_extra_session(seed)
+  var lengths = copy longer.limits
+  first = longer.periods[period_of[0]]
+  lengths[0].minutes =
+    Minutes.of((first.end.ms_since_midnight() - first.start.ms_since_midnight()) / 60_000)
+  [
+    Session { ..closed, limits: closed.limits.map(_ => Limits {}) },
+    longer,
+    Session { ..longer, limits: lengths },
+  ]
+}
+
+test "dates that the timetable without them keeps always leave a timetable" (
+  seed: u32,
+  is_patient: Bool,
+) {
+  for undated in undated_sessions(seed) {
+    usual = make_plan(undated, tries) catch :no_draft | :no_room_for_extra_time(_) { continue }
+    session = with_random_dates(undated, usual.published().period_of, seed)
+    with OldTimetabler = Stumped { allowed: Request(undated).allowed, is_patient } {
+      expect find_breach(session, make_plan(session, tries).published().period_of) is none
+    }
+  }
+}
+
+test "if the periods are all alike, any one paper can be fixed in any of them" (
+  seed: u32,
+  picks: (u8, u8),
+) {
+  (undated, _) = random_session(seed)
+  _ = make_plan(undated, tries) catch :no_draft { return }
+  paper = Int(picks.0) % undated.papers.size
+  period = Int(picks.1) % undated.periods.size
+  session = fixing(undated, [paper], List.filled(undated.papers.size, period))
+  with OldTimetabler = Stumped { allowed: Request(undated).allowed } {
+    expect make_plan(session, tries).published().period_of[paper] == period
+  }
+}
+
+test "when dates defeat the draft, a timetable with room for extra time still isn't lost" (
+  seed: u32,
+) {
+  (drawn, _) = random_extra_session(seed)
+  undated = drawn.without_extra_time()
+  first = make_plan(undated, tries) catch :no_draft { return }
+  plain = with_random_dates(undated, first.published().period_of, seed)
+  if Request(plain).allowed == Request(undated).allowed { return }
+
+  with OldTimetabler = Stumped { allowed: Request(undated).allowed } {
+    usual = make_plan(plain, tries)
+    for student in 0..plain.students.size {
+      session = Session { ..plain, extra: [Allowance { student, percent: 100 }] }
+      with_room = stages_with_room(session, usual)
+      if with_room.is_empty() { continue }
+
+      plan = make_plan(session, tries)
+      expect stages_with_room(session, plan).size == 3
+      for stage in with_room {
+        expect plan.published().hardship.score() <= stage.hardship.score()
+      }
+
+      if with_room.size == 3 { expect plan == usual }
+    }
+  }
 }
 
 test "a plainly impossible session is explained before Python is asked" {

@@ -80,6 +80,18 @@ pub fn fixing(session: Session, papers: [Size], period_of: [Size]) -> Session {
   Session { ..session, limits }
 }
 
+// Returns the session with some more rows of --when, all of which the timetable keeps.
+pub fn with_random_dates(session: Session, period_of: [Size], seed: u32) -> Session {
+  var rng = random.new(u64(seed) + 3), limits = copy session.limits
+  for paper, own in period_of {
+    if rng.chance(0.4) { limits[paper].only.push(span_of(session.periods[own])) }
+    other = rng.below(session.periods.size)
+    if other != own { limits[paper].never_in.push(span_of(session.periods[other])) }
+  }
+
+  Session { ..session, limits }
+}
+
 // Returns the timetable after all the papers of two periods have changed places.
 pub fn exchanged(period_of: [Size], first: Size, second: Size) -> List<Size> {
   period_of.map(period => if period == first {
