@@ -24,6 +24,8 @@ None.
 13. A session is never called impossible when the search merely gave up.
 14. Every student who's listed in `--extra` gets all of their extra time in every paper, and EXTRA TIME shows each of those exams once, with its true finish.
 15. Nobody is in a session twice under spellings that differ only in case, apostrophes or dashes.
+16. If the timetable that's published without `--when` keeps every row of that file, there's a timetable with it too, though it may be another. So fixing papers where they were published always gives one.
+17. If any of the three timetables that are made without `--extra` has room for everyone's extra time, a timetable is published with it.
 
 ## Other rules
 - Hardship is, for each student: 100 points for each exam after the second on one day, 10 for two exams back to back, 5 for any other two on one day, and 1 for two on consecutive calendar days.
@@ -51,11 +53,13 @@ None.
 - A paper that has a length needs a period at least that long. Papers that run together need one period that suits them all.
 - A hall is closed for the whole of each period that overlaps any of its spans. Its hall total then reads `closed`, and the Desks row still has all of its desks.
 - Fixing every paper as in a valid timetable gives that timetable, and a few fixed papers mustn't cripple the search.
+- If the draft gives up and `--when` has rows, the timetable that's published without them takes its place, and is the page's Draft. If it breaks a row, whole periods are reordered until it doesn't, where they can be. So if no length, closed hall or extra time tells the periods apart, any one paper can be fixed in any period.
 - No timetable is possible if a paper, with any that run with it, has no period that's allowed, long enough and has enough open desks. The message names those papers. Nor is one possible if two papers that share a student each have just one such period, and it's the same one. Nor if they each have just one, and the student's extra time in one would run into the other. The message names both, and the student, and comes before any search. Only the first reason that's found is given.
 - In the files of limits, a repeated row counts once and a header alone is fine. These are refused: a paper that nobody takes, a hall that isn't among the halls, a rule that isn't exactly `only` or `never`, a blank or malformed date or time, a span that doesn't end after it starts or that overlaps no period, minutes that aren't a whole number from 1 to 1440, and two different lengths for one paper.
 - Extra time is a percentage of the paper's `--lengths` minutes, or else of its period's length, rounded up to a whole minute. It may run past the period's end, and may end just as the student's next exam starts. Limits, desks and hardship go by the periods, so a student who's still writing has no desk counted in the next one.
 - `--extra` leaves the timetable and the hardship table as they are without it, unless that timetable would run someone's extra time into their next exam. Then all three stages are run again with that ruled out, which can change the whole timetable, and the old timetable is the one from that run. Nobody starts late, and the page doesn't say that it was planned again.
-- If that second draft gives up, the least hard of the first run's three timetables that has room for everyone's extra time takes its place. What's published then scores no more, and all three columns of hardship are for timetables that have room. If none has room, the exit code is 1, and the message names a student and two papers that overlapped.
+- If that second draft gives up, the least hard of the first run's three timetables that has room for everyone's extra time takes its place. What's published then scores no more, and all three columns of hardship are for timetables that have room. If none has room, and leaving out `--when` doesn't help, the exit code is 1, and the message names a student and two papers that overlapped.
+- If the first draft gave up on `--when`, no second one is tried, and all three columns always have room. So there, an overlap in any of the three timetables makes it plan again, even if the published one had none.
 - EXTRA TIME has its papers in TIMETABLE's order, and each paper's students in the order that `--extra` first lists them. A finish on a later day has its date, so midnight is the next day's `00:00`. If a period's length has seconds they're kept, as in `113m30s` under Minutes and `10:53:30` under Finishes.
 - In `--extra`, a repeated row counts once, and a header alone leaves the page as it is without the option. These are refused: a student who isn't among the enrollments, a percent that isn't a whole number from 1 to 100, and two different percents for one student.
 - If the Python fails or returns a timetable that breaks a rule, nothing is published, since there's no old score to beat.

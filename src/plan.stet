@@ -5,6 +5,7 @@ import tasks
 import ./extra_time { Overlap, find_overlap, has_no_overlap }
 import ./hardship { Burden, Hardship, recount, total_count, total_hardship }
 import ./old_timetabler { OldTimetabler, Request, describes }
+import ./reorder { reorder_periods }
 import ./search { spread_out }
 import ./session { Session }
 import ./sittings { find_obstacle }
@@ -54,7 +55,6 @@ pub fn Plan.published(self) -> read Scored {
   if @is_improved() { @chain_swaps } else { @single_moves }
 }
 
-// Extra time changes the plan only if it would otherwise give a student two exams at once.
 pub fn make_plan(session: Session, tries: Size) -> Plan {
   claim if succeeds { is_all_checked(session, result) }
 
@@ -67,6 +67,20 @@ pub fn make_plan(session: Session, tries: Size) -> Plan {
     }
   }
 
+  if find_obstacle(session) is some(reason) { fail PlanError.impossible(reason) }
+
+  plan_afresh(session, tries) catch problem {
+    match problem {
+      :no_draft => plan_without_draft(session, tries)
+      :no_room_for_extra_time(_) =>
+        (borrow_plan(session, tries) catch :no_draft { none }) else fail problem
+      else => fail problem
+    }
+  }
+}
+
+// Extra time changes the plan only if it would otherwise give a student two exams at once.
+fn plan_afresh(session: Session, tries: Size) -> Plan {
   // It's the plan for no extra time if that has no overlap, and otherwise one that avoids them.
   claim if succeeds {
     any run_stages(plain, usual_tries) returned usual {
@@ -82,14 +96,43 @@ pub fn make_plan(session: Session, tries: Size) -> Plan {
     }
   }
 
-  if find_obstacle(session) is some(reason) { fail PlanError.impossible(reason) }
-
   usual = run_stages(session.without_extra_time(), tries)
   overlap = find_overlap(session, usual.published().period_of) else return usual
   run_stages(session, tries) catch :no_draft {
     start = best_with_room(session, usual) else fail PlanError.no_room_for_extra_time(overlap)
     improve_draft(session, start.period_of, tries)
   }
+}
+
+// For a session whose draft gives up even without extra time, so that another isn't worth trying.
+// All three of this plan's timetables have room for extra time.
+fn plan_without_draft(session: Session, tries: Size) -> Plan {
+  usual = borrow_plan(session.without_extra_time(), tries) else {
+    if session.extra.is_empty() { fail PlanError.no_draft }
+    return borrow_plan(session, tries) else fail PlanError.no_draft
+  }
+
+  overlap = find_overlap(session, usual.chain_swaps.period_of)
+    else find_overlap(session, usual.single_moves.period_of)
+    else find_overlap(session, usual.draft.period_of)
+    else return usual
+  if best_with_room(session, usual) is some(start) {
+    return improve_draft(session, start.period_of, tries)
+  }
+
+  borrow_plan(session, tries) else fail PlanError.no_room_for_extra_time(overlap)
+}
+
+// Takes the timetable that would be published without --when, in place of a draft. Fails with
+// `no_draft` if the draft gives up even without --when and --extra.
+fn borrow_plan(session: Session, tries: Size) -> Plan? {
+  if not session.has_dates() { return none }
+
+  undated = plan_afresh(session.without_dates(), tries) catch :no_room_for_extra_time(_) {
+    return none
+  }
+
+  improve_draft(session, try reorder_periods(session, undated.published().period_of), tries)
 }
 
 // Of a plan's three timetables, returns the least hard that has room for everyone's extra time.

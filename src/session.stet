@@ -65,6 +65,16 @@ pub fn Session.has_limits(self) -> Bool {
 
 pub fn Session.without_extra_time(self) -> Session { Session { ..self, extra: [] } }
 
+// Returns true if --when has any rows.
+pub fn Session.has_dates(self) -> Bool {
+  @limits.any(limits => not limits.only.is_empty() or not limits.never_in.is_empty())
+}
+
+// Returns the session as it would be without --when.
+pub fn Session.without_dates(self) -> Session {
+  Session { ..self, limits: @limits.map(limits => Limits { ..limits, only: [], never_in: [] }) }
+}
+
 pub spec fn is_open(hall: Hall, period: Period) -> Bool {
   every span in hall.closed { is_clear_of(period, span) }
 }
