@@ -722,6 +722,40 @@ test "extra time that would run overnight into a next exam changes the timetable
   })
 }
 
+const written_as_given: [u8] = embed "../test/written_as_given.out"
+
+test "a name alone is printed as written, and extra time may end as a fixed paper starts"
+    with scenarios {
+  with_tool(() => {
+    students = """
+      student,paper
+      O’Neil,Art
+      O’Neil,Bio
+      ONeil,Art
+      Ann–Marie,Bio
+      Yılmaz,Art
+      Yılmaz,Bio
+      """
+
+    when = """
+      paper,rule,from,to
+      Art,only,2027-05-10 09:00,2027-05-10 11:00
+      Bio,only,2027-05-10 11:15,2027-05-10 13:15
+      """
+
+    files = [
+      ("enrollments", students),
+      ("periods", "date,start,end\n2027-05-10,09:00,11:00\n2027-05-10,11:15,13:15\n"),
+      ("halls", "hall,desks\nSınıf 1,10\n"),
+      ("when", when),
+      ("lengths", "paper,minutes\nArt,108\n"),
+    ]
+
+    expect run_with_extra("O’Neil,25\nAnn–Marie,100\n", files, " --when when --lengths lengths")
+      == CommandResult { stdout: written_as_given.utf8_lossy() }
+  })
+}
+
 // Each word has one student's papers, a letter for each. There are three periods, and one hall.
 fn write_tight_session(students: Str, desks: Int) {
   var rows = "student,paper\n"
