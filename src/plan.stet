@@ -38,6 +38,23 @@ pub spec fn is_all_checked(session: Session, plan: Plan) -> Bool {
     and is_counted(session, plan.chain_swaps)
 }
 
+spec fn has_room_in_all(session: Session, plan: Plan) -> Bool {
+  is_checked(session, plan.draft)
+    and is_checked(session, plan.single_moves)
+    and is_checked(session, plan.chain_swaps)
+}
+
+// All three timetables have room for extra time, and the draft is no harder than any of `usual`'s
+// that has.
+spec fn starts_from_best_with_room(session: Session, plan: Plan, usual: Plan) -> Bool {
+  has_room_in_all(session, plan)
+    and every stage in [usual.draft, usual.single_moves, usual.chain_swaps] {
+      if has_no_overlap(session, stage.period_of) {
+        plan.draft.hardship.score() <= stage.hardship.score()
+      }
+    }
+}
+
 pub type PlanError =
   | impossible(Text)
   | no_draft
@@ -55,6 +72,8 @@ pub fn Plan.published(self) -> read Scored {
   if @is_improved() { @chain_swaps } else { @single_moves }
 }
 
+fn Plan.stages(self) -> List<Scored> { [@draft, @single_moves, @chain_swaps] }
+
 pub fn make_plan(session: Session, tries: Size) -> Plan {
   claim if succeeds { is_all_checked(session, result) }
 
@@ -65,6 +84,16 @@ pub fn make_plan(session: Session, tries: Size) -> Plan {
         and total_hardship(session, result.published().period_of)
           <= total_hardship(session, old_timetable)
     }
+  }
+
+  claim before spread_out(_, _, allowed) { allowed == tries }
+
+  // A plan is only borrowed if there's no other, and then all three timetables have room for extra
+  // time.
+  claim if succeeds {
+    (any plan_afresh(whole, usual_tries) returned fresh {
+      identical(whole, session) and usual_tries == tries and identical(result, fresh)
+    }) or (plan_afresh failed _ and has_room_in_all(session, result))
   }
 
   if find_obstacle(session) is some(reason) { fail PlanError.impossible(reason) }
@@ -81,6 +110,8 @@ pub fn make_plan(session: Session, tries: Size) -> Plan {
 
 // Extra time changes the plan only if it would otherwise give a student two exams at once.
 fn plan_afresh(session: Session, tries: Size) -> Plan {
+  claim if succeeds { is_all_checked(session, result) }
+
   // It's the plan for no extra time if that has no overlap, and otherwise one that avoids them.
   claim if succeeds {
     any run_stages(plain, usual_tries) returned usual {
@@ -89,10 +120,18 @@ fn plan_afresh(session: Session, tries: Size) -> Plan {
         and if has_no_overlap(session, usual.published().period_of) {
           identical(result, usual)
         } else {
-          any improve_draft(whole, _, more_tries) returned replanned {
+          (any run_stages(whole, more_tries) returned replanned {
             identical(whole, session) and more_tries == tries and identical(result, replanned)
-          }
+          }) or (run_stages failed _ and starts_from_best_with_room(session, result, usual))
         }
+    }
+  }
+
+  // Extra time is only given up on if none of the three timetables without it has room.
+  claim if fails PlanError.no_room_for_extra_time(_) {
+    any run_stages(plain, _) returned usual {
+      identical(plain, session.without_extra_time())
+        and every stage in usual.stages() { not has_no_overlap(session, stage.period_of) }
     }
   }
 
@@ -105,8 +144,9 @@ fn plan_afresh(session: Session, tries: Size) -> Plan {
 }
 
 // For a session whose draft gives up even without extra time, so that another isn't worth trying.
-// All three of this plan's timetables have room for extra time.
 fn plan_without_draft(session: Session, tries: Size) -> Plan {
+  claim if succeeds { has_room_in_all(session, result) }
+
   usual = borrow_plan(session.without_extra_time(), tries) else {
     if session.extra.is_empty() { fail PlanError.no_draft }
     return borrow_plan(session, tries) else fail PlanError.no_draft
@@ -126,6 +166,8 @@ fn plan_without_draft(session: Session, tries: Size) -> Plan {
 // Takes the timetable that would be published without --when, in place of a draft. Fails with
 // `no_draft` if the draft gives up even without --when and --extra.
 fn borrow_plan(session: Session, tries: Size) -> Plan? {
+  claim if succeeds and result is some(plan) { has_room_in_all(session, plan) }
+
   if not session.has_dates() { return none }
 
   undated = plan_afresh(session.without_dates(), tries) catch :no_room_for_extra_time(_) {
@@ -137,12 +179,24 @@ fn borrow_plan(session: Session, tries: Size) -> Plan? {
 
 // Of a plan's three timetables, returns the least hard that has room for everyone's extra time.
 fn best_with_room(session: Session, plan: Plan) -> Scored? {
-  [plan.chain_swaps, plan.single_moves, plan.draft]
+  claim if result is some(best) {
+    plan.stages().has(best) and has_no_overlap(session, best.period_of)
+  }
+
+  claim every stage in plan.stages() {
+    if has_no_overlap(session, stage.period_of) {
+      result is some(best) and best.hardship.score() <= stage.hardship.score()
+    }
+  }
+
+  plan.stages()
     .filter(stage => find_overlap(session, stage.period_of) is none)
     .min_by(stage => stage.hardship.score())
 }
 
 fn run_stages(session: Session, tries: Size) -> Plan {
+  claim if succeeds { has_room_in_all(session, result) }
+
   // Python is asked about this session, and both stages start from the draft that it returned.
   claim before OldTimetabler.draft(asked) { describes(asked, session) }
   claim if succeeds {
@@ -157,11 +211,7 @@ fn run_stages(session: Session, tries: Size) -> Plan {
 fn improve_draft(session: Session, proposed: [Size], tries: Size) -> Plan {
   claim if succeeds { result.draft.period_of == proposed }
   claim if succeeds { is_checked(session, result.published()) }
-  claim if succeeds {
-    is_checked(session, result.draft)
-      and is_checked(session, result.single_moves)
-      and is_checked(session, result.chain_swaps)
-  }
+  claim if succeeds { has_room_in_all(session, result) }
 
   // Python is asked about this session.
   claim before OldTimetabler.improve(asked, _) { describes(asked, session) }
