@@ -74,6 +74,7 @@ pub fn Plan.published(self) -> read Scored {
 
 fn Plan.stages(self) -> List<Scored> { [@draft, @single_moves, @chain_swaps] }
 
+// If a draft gives up, a plan is borrowed from the session as it would be without --when.
 pub fn make_plan(session: Session, tries: Size) -> Plan {
   claim if succeeds { is_all_checked(session, result) }
 
@@ -108,7 +109,8 @@ pub fn make_plan(session: Session, tries: Size) -> Plan {
   }
 }
 
-// Extra time changes the plan only if it would otherwise give a student two exams at once.
+// Plans from Python's draft for this session. Extra time changes the plan only if it would
+// otherwise give a student two exams at once.
 fn plan_afresh(session: Session, tries: Size) -> Plan {
   claim if succeeds { is_all_checked(session, result) }
 
