@@ -45,6 +45,23 @@ test "the timetable is published with hall totals and hardship" with scenarios {
   })
 }
 
+const example_enrollments: [u8] = embed "../example/enrollments.csv"
+const example_periods: [u8] = embed "../example/periods.csv"
+const example_halls: [u8] = embed "../example/halls.csv"
+const example: [u8] = embed "../test/example.out"
+
+test "chain swaps beat single moves on the files in example/" with scenarios {
+  with_tool(() => {
+    scenarios.write_file("enrollments", example_enrollments)
+    scenarios.write_file("periods", example_periods)
+    scenarios.write_file("halls", example_halls)
+    expect run_command("enrollments periods halls --together together")
+      == CommandResult { stdout: example.utf8_lossy() }
+  })
+}
+
+const old_timetable_wins: [u8] = embed "../test/old_timetable_wins.out"
+
 // Swaps that help at once get stuck at 22 points here, single moves reach 21, and random swaps 17.
 test "--tries sets how long the search goes on" with scenarios {
   with_tool(() => {
@@ -63,6 +80,8 @@ test "--tries sets how long the search goes on" with scenarios {
       expect run_command("snag periods gym{option}").stdout.lines().last() == verdict
     }
 
+    expect run_command("snag periods gym --tries 0")
+      == CommandResult { stdout: old_timetable_wins.utf8_lossy() }
     expect run_command("--help").stdout.contains("(500000 by default)")
   })
 }
@@ -808,5 +827,84 @@ test "fixing papers where they were published gives a timetable" with scenarios 
     )
     expect run_command("enrollments periods halls --when when")
       == CommandResult { stdout: fixed_in_place.utf8_lossy() }
+  })
+}
+
+const planned_again: [u8] = embed "../test/planned_again.out"
+
+test "a session is planned again if extra time would run into a next exam" with scenarios {
+  with_tool(() => {
+    times = """
+      date,start,end
+      2027-05-10,08:00,09:30
+      2027-05-10,10:00,11:30
+      2027-05-10,12:00,13:30
+      2027-05-10,14:00,15:30
+      """
+
+    when = """
+      paper,rule,from,to
+      Art,only,2027-05-10 08:00,2027-05-10 09:30
+      Chem,only,2027-05-10 14:00,2027-05-10 15:30
+      """
+
+    files = [
+      ("enrollments", "student,paper\nAnn,Art\nAnn,Bio\nBo,Bio\nBo,Chem\nCy,Bio\nCy,Chem"),
+      ("periods", times),
+      ("halls", "hall,desks\nGym,5"),
+      ("when", when),
+    ]
+
+    expect run_with_extra("Ann,50\n", files, " --when when")
+      == CommandResult { stdout: planned_again.utf8_lossy() }
+  })
+}
+
+const borrowed: [u8] = embed "../test/borrowed.out"
+
+test "if the draft gives up on --when, the timetable without it takes its place" with scenarios {
+  with_tool(() => {
+    write_tight_session("DEL GKL DBC EC DBF AKI GC GI D DHC B GI K DHC JH HF", desks: 12)
+    scenarios.write_file("when", "paper,rule,from,to\nJ,only,2027-05-11 09:00,2027-05-11 11:00")
+    scenarios.write_file("lengths", "paper,minutes\nC,90\nH,90\nI,90\nK,90")
+    expect run_command("enrollments periods halls --when when --lengths lengths")
+      == CommandResult { stdout: borrowed.utf8_lossy() }
+  })
+}
+
+const borrowed_with_extra_time: [u8] = embed "../test/borrowed_with_extra_time.out"
+
+test "a timetable that's taken from the session without --when has room for extra time"
+    with scenarios {
+  with_tool(() => {
+    write_tight_session("B G MBC MHI GK JHI JBI GL JHF AC JH BC BL JI MBC EI", desks: 12)
+    scenarios.write_file("when", "paper,rule,from,to\nK,only,2027-05-10 09:00,2027-05-10 11:00")
+    scenarios.write_file("lengths", "paper,minutes\nA,90\nB,90\nL,90")
+    scenarios.write_file("extra", "student,percent\ns0,25\ns2,25")
+    expect run_command("enrollments periods halls --when when --lengths lengths --extra extra")
+      == CommandResult { stdout: borrowed_with_extra_time.utf8_lossy() }
+  })
+}
+
+test "if no fallback has room for extra time, an overlap is named" with scenarios {
+  with_tool(() => {
+    write_tight_session("AE E JE DBL JBL E JKL DHI KI ABC JKL C C AL EC DF G G", desks: 12)
+    scenarios.write_file("when", "paper,rule,from,to\nG,only,2027-05-10 09:00,2027-05-10 11:00")
+    scenarios.write_file("lengths", "paper,minutes\nC,90\nG,90\nH,90")
+    scenarios.write_file("extra", "student,percent\ns14,25\ns10,25")
+    expect run_command("enrollments periods halls --when when --lengths lengths --extra extra")
+      == refusal(
+        1,
+        "no timetable was found in which nobody's extra time runs into their next exam, as s10's in J would into L; try longer breaks or more periods",
+      )
+  })
+}
+
+test "three papers that all share students are given up on in two periods" with scenarios {
+  with_tool(() => {
+    students = "student,paper\nAnn,Art\nAnn,Bio\nBo,Bio\nBo,Chem\nCy,Chem\nCy,Art"
+    times = "date,start,end\n2027-05-10,09:00,10:30\n2027-05-11,09:00,10:30"
+    expect run_on([("enrollments", students), ("periods", times)])
+      == refusal(1, "no timetable was found; try more periods or more desks")
   })
 }
