@@ -6,7 +6,7 @@ import cli
 import io
 import system
 import ./input { Files, Source, read_session }
-import ./plan { PlanError, make_plan }
+import ./plan { NoPlan, PythonFault, make_plan }
 import ./report
 import ./session { Session }
 
@@ -113,27 +113,27 @@ fn file_name(options: Options, source: Source) -> Text {
   "{file else panic("only a file that was given can be wrong")}"
 }
 
-fn explain(problem: PlanError, session: Session) -> Failure {
-  (exit, message): (Exit, Text) = match problem {
-    :impossible(reason) => (:no_timetable, "no timetable is possible: {reason}")
+fn explain_no_plan(problem: NoPlan, session: Session) -> Text {
+  match problem {
+    :impossible(reason) => "no timetable is possible: {reason}"
     :no_draft if session.has_limits() =>
-      (:no_timetable, "no timetable was found; try fewer limits, more periods or more desks")
-    :no_draft => (:no_timetable, "no timetable was found; try more periods or more desks")
+      "no timetable was found; try fewer limits, more periods or more desks"
+    :no_draft => "no timetable was found; try more periods or more desks"
     :no_room_for_extra_time(overlap) => {
       whose = "{session.students[overlap.student].name}'s in {session.papers[overlap.paper]}"
       example = "as {whose} would into {session.papers[overlap.next]}"
       rule = "nobody's extra time runs into their next exam"
-      (
-        :no_timetable,
-        "no timetable was found in which {rule}, {example}; try longer breaks or more periods",
-      )
+      "no timetable was found in which {rule}, {example}; try longer breaks or more periods"
     }
-    :bad_draft(breach) => (:fault, "the old timetabler's draft is wrong: {breach.message}")
-    :bad_old_timetable(breach) => (:fault, "the old timetabler's result is wrong: {breach.message}")
-    :python_failed(reason) => (:fault, "the old timetabler failed: {reason}")
   }
+}
 
-  Failure { exit, message }
+fn explain_fault(fault: PythonFault) -> Text {
+  match fault {
+    :bad_draft(breach) => "the old timetabler's draft is wrong: {breach.message}"
+    :bad_old_timetable(breach) => "the old timetabler's result is wrong: {breach.message}"
+    :python_failed(reason) => "the old timetabler failed: {reason}"
+  }
 }
 
 fn run(options: Options) {
@@ -144,7 +144,13 @@ fn run(options: Options) {
     fail Failure { exit: :bad_input, message: "{file_name(options, e.source)}: {e.message}" }
   }
 
-  plan = make_plan(session, options.tries) catch problem { fail explain(problem, session) }
+  plan = make_plan(session, options.tries) catch e {
+    fail match e {
+      NoPlan(problem) => Failure { exit: :no_timetable, message: explain_no_plan(problem, session) }
+      PythonFault(fault) => Failure { exit: :fault, message: explain_fault(fault) }
+    }
+  }
+
   io.write_stdout(report.render(session, plan)) catch e {
     fail Failure { exit: :fault, message: "the timetable wasn't all written: {e}" }
   }

@@ -1,5 +1,8 @@
-// Improves one draft in the old way and in the new, checks and recounts both timetables, and
-// chooses which to publish.
+// Makes a plan, which is a draft and the two timetables that are made from it, by single moves and
+// by chain swaps. All three are checked and recounted, and the better of the two is published.
+//
+// Python's draft can give up, so `make_plan` tries several ways to get one, in order. Each way
+// returns none if it gives up, and otherwise hands its draft to `improve_draft`.
 import glue
 import tasks
 import ./extra_time { Overlap, find_overlap, has_no_overlap }
@@ -18,7 +21,7 @@ pub spec fn is_checked(session: Session, scored: Scored) -> Bool {
   is_sound(session, scored.period_of) and is_counted(session, scored)
 }
 
-// The same, but leaving extra time aside.
+// Like `is_checked`, but someone's extra time may run into their next exam.
 spec fn is_counted(session: Session, scored: Scored) -> Bool {
   is_sound_by_periods(session, scored.period_of)
     and scored.hardship.score() == total_hardship(session, scored.period_of)
@@ -31,17 +34,24 @@ pub data Plan { draft: Scored, single_moves: Scored, chain_swaps: Scored }
 
 // The page shows the hardship of all three timetables, and not just the published one's. Only
 // that one has to leave room for extra time.
-pub spec fn is_all_checked(session: Session, plan: Plan) -> Bool {
+pub spec fn is_publishable(session: Session, plan: Plan) -> Bool {
   is_checked(session, plan.published())
     and is_counted(session, plan.draft)
     and is_counted(session, plan.single_moves)
     and is_counted(session, plan.chain_swaps)
 }
 
+// The plan is publishable, and its other two timetables leave room for extra time as well.
 spec fn has_room_in_all(session: Session, plan: Plan) -> Bool {
   is_checked(session, plan.draft)
     and is_checked(session, plan.single_moves)
     and is_checked(session, plan.chain_swaps)
+}
+
+spec fn has_room_in_none(session: Session, plan: Plan) -> Bool {
+  every stage in [plan.draft, plan.single_moves, plan.chain_swaps] {
+    not has_no_overlap(session, stage.period_of)
+  }
 }
 
 // All three timetables have room for extra time, and the draft is no harder than any of `usual`'s
@@ -55,13 +65,11 @@ spec fn starts_from_best_with_room(session: Session, plan: Plan, usual: Plan) ->
     }
 }
 
-pub type PlanError =
-  | impossible(Text)
-  | no_draft
-  | no_room_for_extra_time(Overlap)
-  | bad_draft(Breach)
-  | bad_old_timetable(Breach)
-  | python_failed(Text)
+// Only `make_plan` fails with this, once there's nothing left to try.
+pub type NoPlan = impossible(Text) | no_draft | no_room_for_extra_time(Overlap)
+
+// Nothing else is tried after one of these, since there's no old score to beat.
+pub type PythonFault = bad_draft(Breach) | bad_old_timetable(Breach) | python_failed(Text)
 
 // A tie goes to the old timetable.
 pub fn Plan.is_improved(self) -> Bool {
@@ -74,9 +82,8 @@ pub fn Plan.published(self) -> read Scored {
 
 fn Plan.stages(self) -> List<Scored> { [@draft, @single_moves, @chain_swaps] }
 
-// If a draft gives up, a plan is borrowed from the session as it would be without --when.
 pub fn make_plan(session: Session, tries: Size) -> Plan {
-  claim if succeeds { is_all_checked(session, result) }
+  claim if succeeds { is_publishable(session, result) }
 
   // Whichever plan it is, what's published is never harder than the old timetable on the same page.
   claim if succeeds {
@@ -89,97 +96,145 @@ pub fn make_plan(session: Session, tries: Size) -> Plan {
 
   claim before spread_out(_, _, allowed) { allowed == tries }
 
-  // A plan is only borrowed if there's no other, and then all three timetables have room for extra
-  // time.
+  // If Python has a draft for no extra time, its plan stands unless the published timetable has an
+  // overlap. Even then, a plan is only borrowed if planning again gives none.
   claim if succeeds {
-    (any plan_afresh(whole, usual_tries) returned fresh {
-      identical(whole, session) and usual_tries == tries and identical(result, fresh)
-    }) or (plan_afresh failed _ and has_room_in_all(session, result))
-  }
-
-  if find_obstacle(session) is some(reason) { fail PlanError.impossible(reason) }
-
-  plan_afresh(session, tries) catch problem {
-    match problem {
-      :no_draft => plan_without_draft(session, tries)
-      :no_room_for_extra_time(_) =>
-        (borrow_plan(session, tries) catch :no_draft { none }) else fail problem
-      else => fail problem
-    }
-  }
-}
-
-// Plans from Python's draft for this session. Extra time changes the plan only if it would
-// otherwise give a student two exams at once.
-fn plan_afresh(session: Session, tries: Size) -> Plan {
-  claim if succeeds { is_all_checked(session, result) }
-
-  // It's the plan for no extra time if that has no overlap, and otherwise one that avoids them.
-  claim if succeeds {
-    any run_stages(plain, usual_tries) returned usual {
-      identical(plain, session.without_extra_time())
-        and usual_tries == tries
-        and if has_no_overlap(session, usual.published().period_of) {
-          identical(result, usual)
-        } else {
-          (any run_stages(whole, more_tries) returned replanned {
-            identical(whole, session) and more_tries == tries and identical(result, replanned)
-          }) or (run_stages failed _ and starts_from_best_with_room(session, result, usual))
+    any plan_from_draft(first_session, first_tries) returned first {
+      identical(first_session, session.without_extra_time())
+        and first_tries == tries
+        and if first is some(unchanged) {
+          if has_no_overlap(session, unchanged.published().period_of) {
+            identical(result, unchanged)
+          } else {
+            any plan_again(whole, given, more_tries) returned again {
+              identical(whole, session)
+                and identical(given, unchanged)
+                and more_tries == tries
+                and if again is some(replanned) { identical(result, replanned) }
+            }
+          }
         }
     }
   }
 
+  // In every plan but one that stands like that, all three timetables have room for extra time.
+  claim if succeeds {
+    has_room_in_all(session, result)
+      or any plan_from_draft(first_session, _) returned some(unchanged) {
+        identical(first_session, session.without_extra_time()) and identical(result, unchanged)
+      }
+  }
+
   // Extra time is only given up on if none of the three timetables without it has room.
-  claim if fails PlanError.no_room_for_extra_time(_) {
-    any run_stages(plain, _) returned usual {
-      identical(plain, session.without_extra_time())
-        and every stage in usual.stages() { not has_no_overlap(session, stage.period_of) }
+  claim if fails NoPlan.no_room_for_extra_time(_) {
+    any improve_draft(without, _, _) returned cramped {
+      identical(without, session.without_extra_time()) and has_room_in_none(session, cramped)
     }
   }
 
-  usual = run_stages(session.without_extra_time(), tries)
-  overlap = find_overlap(session, usual.published().period_of) else return usual
-  run_stages(session, tries) catch :no_draft {
-    start = best_with_room(session, usual) else fail PlanError.no_room_for_extra_time(overlap)
-    improve_draft(session, start.period_of, tries)
+  if find_obstacle(session) is some(reason) { fail NoPlan.impossible(reason) }
+
+  // Extra time is left out at first, so that it changes the plan only if it has to.
+  plain = session.without_extra_time()
+  if plan_from_draft(plain, tries) is some(usual) {
+    overlap = find_overlap(session, usual.published().period_of) else return usual
+    return plan_again(session, usual, tries)
+      else borrow_plan(session, plan_without_when(plain, tries), tries)
+      else fail NoPlan.no_room_for_extra_time(overlap)
   }
+
+  // The draft gave up even without extra time, so it isn't worth asking for one with it.
+  lender = plan_without_when(plain, tries)
+  usual = borrow_plan(plain, lender, tries) else {
+    // With extra time there may be another timetable to borrow, whose periods can be reordered.
+    return borrow_plan(session, lender, tries) else fail NoPlan.no_draft
+  }
+
+  overlap = find_overlap_in_any(session, usual) else return usual
+  plan_from_best_with_room(session, usual, tries)
+    else borrow_plan(session, lender, tries)
+    else fail NoPlan.no_room_for_extra_time(overlap)
 }
 
-// For a session whose draft gives up even without extra time, so that another isn't worth trying.
-fn plan_without_draft(session: Session, tries: Size) -> Plan {
-  claim if succeeds { has_room_in_all(session, result) }
-
-  usual = borrow_plan(session.without_extra_time(), tries) else {
-    if session.extra.is_empty() { fail PlanError.no_draft }
-    return borrow_plan(session, tries) else fail PlanError.no_draft
-  }
-
-  overlap = find_overlap(session, usual.chain_swaps.period_of)
-    else find_overlap(session, usual.single_moves.period_of)
-    else find_overlap(session, usual.draft.period_of)
-    else return usual
-  if best_with_room(session, usual) is some(start) {
-    return improve_draft(session, start.period_of, tries)
-  }
-
-  borrow_plan(session, tries) else fail PlanError.no_room_for_extra_time(overlap)
-}
-
-// Takes the timetable that would be published without --when, in place of a draft. Fails with
-// `no_draft` if the draft gives up even without --when and --extra.
-fn borrow_plan(session: Session, tries: Size) -> Plan? {
+// Starts from Python's draft for this session.
+fn plan_from_draft(session: Session, tries: Size) -> Plan? {
   claim if succeeds and result is some(plan) { has_room_in_all(session, plan) }
 
-  if not session.has_dates() { return none }
-
-  undated = plan_afresh(session.without_dates(), tries) catch :no_room_for_extra_time(_) {
-    return none
+  // Python is asked about this session, and both stages start from the draft that it returned.
+  claim before OldTimetabler.draft(asked) { describes(asked, session) }
+  claim if succeeds {
+    any OldTimetabler.draft(_) returned answer {
+      if result is some(plan) { answer == some(plan.draft.period_of) } else { answer is none }
+    }
   }
 
+  request = Request(session)
+  drafted = try ask_python(() => OldTimetabler.draft(request))
+  improve_draft(session, drafted, tries)
+}
+
+// Replaces `usual`, which was planned without extra time and would publish an overlap.
+fn plan_again(session: Session, usual: Plan, tries: Size) -> Plan? {
+  proved require has_room_in_all(session.without_extra_time(), usual)
+  claim if succeeds and result is some(plan) { has_room_in_all(session, plan) }
+  claim if succeeds and result is none { has_room_in_none(session, usual) }
+
+  // One of the usual timetables only takes the second draft's place if that gives up.
+  claim if succeeds and result is some(plan) {
+    any plan_from_draft(whole, more_tries) returned second {
+      identical(whole, session)
+        and more_tries == tries
+        and if second is some(replanned) {
+          identical(plan, replanned)
+        } else {
+          starts_from_best_with_room(session, plan, usual)
+        }
+    }
+  }
+
+  plan_from_draft(session, tries) else plan_from_best_with_room(session, usual, tries)
+}
+
+// Starts from the least hard of `usual`'s three timetables that has room for everyone's extra time.
+fn plan_from_best_with_room(session: Session, usual: Plan, tries: Size) -> Plan? {
+  proved require has_room_in_all(session.without_extra_time(), usual)
+  claim if succeeds and result is some(plan) { starts_from_best_with_room(session, plan, usual) }
+  claim if succeeds and result is none { has_room_in_none(session, usual) }
+
+  start = try best_with_room(session, usual)
+  improve_draft(session, start.period_of, tries)
+}
+
+// Returns a plan to borrow from, for a session that has no extra time. If --when has no rows, it
+// would only be the same plan over again, so there's none.
+fn plan_without_when(plain: Session, tries: Size) -> Plan? {
+  if plain.has_dates() { plan_from_draft(plain.without_dates(), tries) } else { none }
+}
+
+// Starts from the timetable that would be published without --when, with its periods reordered if
+// it breaks a row. `lender` is the plan from `plan_without_when`, which leaves out extra time too.
+fn borrow_plan(session: Session, lender: Plan?, tries: Size) -> Plan? {
+  proved require if lender is some(plan) {
+    has_room_in_all(session.without_dates().without_extra_time(), plan)
+  }
+
+  claim if succeeds and result is some(plan) { has_room_in_all(session, plan) }
+
+  usual = try lender
+  has_room = find_overlap(session, usual.published().period_of) is none
+  undated = if has_room { usual } else { try plan_again(session.without_dates(), usual, tries) }
   improve_draft(session, try reorder_periods(session, undated.published().period_of), tries)
 }
 
-// Of a plan's three timetables, returns the least hard that has room for everyone's extra time.
+fn find_overlap_in_any(session: Session, plan: Plan) -> Overlap? {
+  proved require has_room_in_all(session.without_extra_time(), plan)
+  claim if result is none { has_room_in_all(session, plan) }
+
+  find_overlap(session, plan.chain_swaps.period_of)
+    else find_overlap(session, plan.single_moves.period_of)
+    else find_overlap(session, plan.draft.period_of)
+}
+
 fn best_with_room(session: Session, plan: Plan) -> Scored? {
   claim if result is some(best) {
     plan.stages().has(best) and has_no_overlap(session, best.period_of)
@@ -196,23 +251,9 @@ fn best_with_room(session: Session, plan: Plan) -> Scored? {
     .min_by(stage => stage.hardship.score())
 }
 
-fn run_stages(session: Session, tries: Size) -> Plan {
-  claim if succeeds { has_room_in_all(session, result) }
-
-  // Python is asked about this session, and both stages start from the draft that it returned.
-  claim before OldTimetabler.draft(asked) { describes(asked, session) }
-  claim if succeeds {
-    any OldTimetabler.draft(_) returned some(drafted) { drafted == result.draft.period_of }
-  }
-
-  request = Request(session)
-  drafted = ask_python(() => OldTimetabler.draft(request))
-  improve_draft(session, drafted else fail PlanError.no_draft, tries)
-}
-
+// Improves one draft in the old way and in the new, and checks and recounts all three timetables.
 fn improve_draft(session: Session, proposed: [Size], tries: Size) -> Plan {
   claim if succeeds { result.draft.period_of == proposed }
-  claim if succeeds { is_checked(session, result.published()) }
   claim if succeeds { has_room_in_all(session, result) }
 
   // Python is asked about this session.
@@ -250,12 +291,12 @@ fn improve_draft(session: Session, proposed: [Size], tries: Size) -> Plan {
     )
   }
 
-  draft = check_and_score(session, proposed) catch breach { fail PlanError.bad_draft(breach) }
+  draft = check_and_score(session, proposed) catch breach { fail PythonFault.bad_draft(breach) }
 
   request = Request(session)
   improved = ask_python(() => OldTimetabler.improve(request, draft.period_of))
   single_moves = check_and_score(session, improved) catch breach {
-    fail PlanError.bad_old_timetable(breach)
+    fail PythonFault.bad_old_timetable(breach)
   }
 
   chain_swaps = check_and_score(session, spread_out(session, draft.period_of, tries)) catch breach {
@@ -269,8 +310,8 @@ fn improve_draft(session: Session, proposed: [Size], tries: Size) -> Plan {
 fn ask_python<R: Copy + Owned>(call: concurrent fn() -> R fails glue.LibraryError) -> R {
   tasks.isolated(call) catch e {
     match e {
-      glue.LibraryError(raised) => fail PlanError.python_failed(raised.message)
-      tasks.StopReport(_) => fail PlanError.python_failed("it stopped without an answer")
+      glue.LibraryError(raised) => fail PythonFault.python_failed(raised.message)
+      tasks.StopReport(_) => fail PythonFault.python_failed("it stopped without an answer")
     }
   }
 }

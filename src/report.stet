@@ -3,7 +3,7 @@
 import unicode { Align }
 import ./extra_time { Allowance, time_allowed }
 import ./hardship { Burden, total_count, total_hardship }
-import ./plan { Plan, is_all_checked }
+import ./plan { Plan, is_publishable }
 import ./seating { Seating, Seats, has_papers_of, has_true_totals, seat_period }
 import ./session { Hall, Period, Session, candidates, clock_text, is_open }
 
@@ -13,7 +13,7 @@ type Rows = List<List<Text>>
 data Page { timetable: Rows, hall_totals: Rows, extra_time: Rows, hardship: Rows, verdict: Text }
 
 pub fn render(session: Session, plan: Plan) -> Text {
-  proved require is_all_checked(session, plan)
+  proved require is_publishable(session, plan)
   claim any lay_out(_) returned text { result == text }
   claim before lay_out(page) {
     shows_timetable(page.timetable, session, plan.published().period_of)
