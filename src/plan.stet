@@ -7,11 +7,11 @@ import glue
 import tasks
 import ./extra_time { Overlap, find_overlap, has_no_overlap }
 import ./hardship { Burden, Hardship, recount, total_count, total_hardship }
+import ./obstacles { find_obstacle }
 import ./old_timetabler { OldTimetabler, Request, describes }
 import ./reorder { reorder_periods }
 import ./search { spread_out }
 import ./session { Session }
-import ./sittings { find_obstacle }
 import ./timetable { Breach, find_breach, is_sound, is_sound_by_periods }
 
 pub data Scored { period_of: List<Size>, hardship: Hardship }
