@@ -5,8 +5,8 @@
 // Swapping that whole chain never causes a clash.
 //
 // When desks are short, there may be no room to swap any one chain. Two periods can still exchange
-// all of their sittings, which swaps every chain between them at once. Limits often forbid that,
-// and then they can trade just enough chains to make room.
+// all of their sittings, which swaps every chain between them at once. Limits and extra time often
+// forbid that, and then they can trade just enough chains to make room.
 import random { Rng }
 import ./extra_time { Overrun, list_overruns }
 import ./hardship { Burden, pair_burden }
@@ -21,8 +21,9 @@ pub type Swap { members: List<Size>, periods: (Size, Size), pub readonly change:
 
 // A timetable being worked on, with the counts that let a swap be priced without a full recount.
 pub type Board {
-  // Whether any limit rules out a period or closes a desk, or there's extra time to keep clear of.
-  pub readonly is_limited: Bool,
+  // Whether an exchange might be forbidden, because a limit rules out a period or closes a desk, or
+  // because someone has extra time.
+  pub readonly needs_trades: Bool,
 
   sittings: Sittings,
   candidates: List<List<Size>>,   // by sitting
@@ -48,7 +49,7 @@ pub fn Board.new(session: Session, timetable: [Size]) -> Board {
   desks = session.desks_by_period()
   overruns = overruns_by_sitting(session, sittings)
   var board = Board {
-    is_limited: suits.any(periods => periods.has(false))
+    needs_trades: suits.any(periods => periods.has(false))
       or desks.any(open => open < session.desks())
       or not session.extra.is_empty(),
     sittings,

@@ -135,8 +135,9 @@ test "each trade moves its sitting, keeps the rules, and is priced as a recount 
   }
 }
 
-test "a board is limited only if a limit rules something out" {
-  expect not Board(session_of([[0]], days: [0, 1], only: [(0, 0), (0, 1)]), [0]).is_limited
-  expect Board(session_of([[0]], days: [0, 1], only: [(0, 0)]), [0]).is_limited
-  expect Board(session_of([[0]], days: [0, 1], halls: [1, 1], closed: [(0, 0)]), [0]).is_limited
+test "a board needs trades only if a limit rules something out, or someone has extra time" {
+  expect not Board(session_of([[0]], days: [0, 1], only: [(0, 0), (0, 1)]), [0]).needs_trades
+  expect Board(session_of([[0]], days: [0, 1], only: [(0, 0)]), [0]).needs_trades
+  expect Board(session_of([[0]], days: [0, 1], halls: [1, 1], closed: [(0, 0)]), [0]).needs_trades
+  expect Board(session_of([[0]], days: [0, 1], extra: [(0, 25)]), [0]).needs_trades
 }

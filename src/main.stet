@@ -116,7 +116,7 @@ fn file_name(options: Options, source: Source) -> Text {
 fn explain_no_plan(problem: NoPlan, session: Session) -> Text {
   match problem {
     :impossible(reason) => "no timetable is possible: {reason}"
-    :no_draft if session.has_limits() =>
+    :no_draft if session.has_limit_rows() =>
       "no timetable was found; try fewer limits, more periods or more desks"
     :no_draft => "no timetable was found; try more periods or more desks"
     :no_room_for_extra_time(overlap) => {

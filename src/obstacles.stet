@@ -12,7 +12,7 @@ pub fn find_obstacle(session: Session) -> Text? {
 
   // Without limits, these two could only find a shortage of desks or of periods. The later reasons
   // say that more plainly, and don't blame limits that aren't there.
-  if session.has_limits() {
+  if session.has_limit_rows() {
     blamed =
       find_unsuited_sitting(session, sittings, suits) else find_fixed_clash(session, sole_period)
     if blamed is not none { return blamed }

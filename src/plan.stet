@@ -208,21 +208,21 @@ fn plan_from_best_with_room(session: Session, usual: Plan, tries: Size) -> Plan?
 // Returns a plan to borrow from, for a session that has no extra time. If --when has no rows, it
 // would only be the same plan over again, so there's none.
 fn plan_without_when(plain: Session, tries: Size) -> Plan? {
-  if plain.has_dates() { plan_from_draft(plain.without_dates(), tries) } else { none }
+  if plain.has_when_rows() { plan_from_draft(plain.without_when_rows(), tries) } else { none }
 }
 
 // Starts from the timetable that would be published without --when, with its periods reordered if
 // it breaks a row. `lender` is the plan from `plan_without_when`, which leaves out extra time too.
 fn borrow_plan(session: Session, lender: Plan?, tries: Size) -> Plan? {
   proved require if lender is some(plan) {
-    has_room_in_all(session.without_dates().without_extra_time(), plan)
+    has_room_in_all(session.without_when_rows().without_extra_time(), plan)
   }
 
   claim if succeeds and result is some(plan) { has_room_in_all(session, plan) }
 
   usual = try lender
   has_room = find_overlap(session, usual.published().period_of) is none
-  undated = if has_room { usual } else { try plan_again(session.without_dates(), usual, tries) }
+  undated = if has_room { usual } else { try plan_again(session.without_when_rows(), usual, tries) }
   improve_draft(session, try reorder_periods(session, undated.published().period_of), tries)
 }
 

@@ -4,8 +4,8 @@ import ./chains { Board, Swap }
 import ./session { Session }
 
 // Returns a timetable that's no harder than the draft, and that can't be improved by swapping one
-// chain or by exchanging two whole periods, within the limits. The draft has to be sound. `tries`
-// is how many random swaps to consider on the way.
+// chain or by exchanging two whole periods, unless that breaks a rule. The draft has to be sound.
+// `tries` is how many random swaps to consider on the way.
 pub fn spread_out(session: Session, draft: [Size], tries: Size) -> List<Size> {
   claim anneal(tries: tries) called
 
@@ -46,9 +46,9 @@ fn descend(edit board: Board) {
 const hottest = 0.03
 const coldest = 0.002
 
-// Whole periods can't be exchanged around a fixed paper, so the other papers have to find their way
-// to it by smaller steps, which takes more heat.
-const hottest_with_limits = 0.2
+// Where limits or extra time stop whole periods from being exchanged, the papers have to find their
+// way by smaller steps, which takes more heat.
+const hottest_with_trades = 0.2
 
 // Gets out of dead ends by simulated annealing: it makes random swaps, even some that add hardship,
 // and fewer of those as it cools. Returns the best timetable that it saw.
@@ -58,7 +58,7 @@ fn anneal(take board: Board, tries: Size) -> List<Size> {
 
   var rng = random.new(0)  // The seed is fixed, so that the same files give the same timetable.
   setback = typical_setback(edit board, edit rng)
-  heat = if board.is_limited { hottest_with_limits } else { hottest }
+  heat = if board.needs_trades { hottest_with_trades } else { hottest }
   var above_best = 0
   for done in 0..tries {
     sitting = rng.below(board.sitting_count())
@@ -78,10 +78,10 @@ fn anneal(take board: Board, tries: Size) -> List<Size> {
   best
 }
 
-// With few spare desks, a session that has no limits gets by on exchanges. One that has them
-// trades.
+// With few spare desks, a session gets by on exchanges, unless limits or extra time might forbid
+// them. Then it trades.
 fn random_swap(edit board: Board, sitting: Size, target: Size, edit rng: Rng) -> Swap? {
-  if board.is_limited {
+  if board.needs_trades {
     board.propose_trade(sitting, target, edit rng)
   } else {
     board.propose(sitting, target)

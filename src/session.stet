@@ -58,20 +58,18 @@ pub fn Session.desks(self) -> Int {
   @halls.sum(hall => Int(hall.desks))
 }
 
-// Returns true if any paper has a limit, or any hall is ever closed.
-pub fn Session.has_limits(self) -> Bool {
+// Returns true if --when, --lengths or --closed has any rows, even ones that rule nothing out.
+pub fn Session.has_limit_rows(self) -> Bool {
   @limits.any(limits => limits != Limits {}) or @halls.any(hall => not hall.closed.is_empty())
 }
 
 pub fn Session.without_extra_time(self) -> Session { Session { ..self, extra: [] } }
 
-// Returns true if --when has any rows.
-pub fn Session.has_dates(self) -> Bool {
+pub fn Session.has_when_rows(self) -> Bool {
   @limits.any(limits => not limits.only.is_empty() or not limits.never_in.is_empty())
 }
 
-// Returns the session as it would be without --when.
-pub fn Session.without_dates(self) -> Session {
+pub fn Session.without_when_rows(self) -> Session {
   Session { ..self, limits: @limits.map(limits => Limits { ..limits, only: [], never_in: [] }) }
 }
 
