@@ -3,11 +3,12 @@ part input_extra, input_limits
 
 import csv
 import time
+import ./csv_damage { refuse_swallowed_rows, refuse_unheaded_cells }
 import ./extra_time { Allowance, Percent, finish }
 import ./limits {
   Edge, Limits, Minutes, Span, instant, is_clear_of, is_within, lasts, meets_limits,
 }
-import ./names { Name, appearance, find_look_alikes, has_no_look_alikes, has_word, looks_blank }
+import ./names { Name, appearance, find_look_alikes, has_no_look_alikes, has_word }
 import ./session { Hall, Period, Session, Student, usable_desks }
 import ./timetable { is_complete, is_sound }
 
@@ -111,69 +112,20 @@ pub fn read_session(files: Files) -> Session {
 }
 
 fn read_rows<T: csv.Csv + Owned>(source: Source, text: Str) -> List<T> {
-  swallowed = find_swallowed_rows(text) catch e { fail BadInput { source, message: "{e}" } }
-  if swallowed is some(line) {
-    message = "a pair of quotes takes in what look like other rows, starting on line {line}"
-    fail BadInput { source, message }
+  {
+    refuse_swallowed_rows(text)
+    rows = csv.decode<T>(text, ',', trimmed)
+    refuse_unheaded_cells(text)
+    rows
+  } catch e {
+    fail BadInput { source, message: "{e}" }
   }
-
-  rows = csv.decode<T>(text, ',', trimmed) catch e { fail BadInput { source, message: "{e}" } }
-  unheaded = find_unheaded_cell(text) catch e { fail BadInput { source, message: "{e}" } }
-  if unheaded is some((line, column)) {
-    message = "column {column + 1} has no heading, but isn't blank on line {line}"
-    fail BadInput { source, message }
-  }
-
-  rows
-}
-
-// A cell under a blank heading would be ignored, though it may be a second paper. Returns the line
-// and column of the first one that isn't blank itself.
-fn find_unheaded_cell(text: Str) -> (Size, Size)? {
-  var reader = csv.named_reader(text, ',')
-  is_unheaded = reader.names.map(heading => looks_blank(heading))
-  if not is_unheaded.has(true) { return none }
-
-  while reader.next() {
-    for column, cell in reader.row {
-      if is_unheaded[column] and not looks_blank(cell) { return (reader.line, column) }
-    }
-  }
-
-  none
 }
 
 fn check_spellings(source: Source, column: [Text]) {
   claim succeeds == has_no_look_alikes(column)
 
   if find_look_alikes(column) is some(pair) { fail BadInput { source, message: "{pair}" } }
-}
-
-// Two stray quotes in a column, such as ditto marks, make one cell of all that's between them.
-// That's valid CSV, but rows would be lost. Returns the line of the first such pair.
-fn find_swallowed_rows(text: Str) -> Size? {
-  if not text.has('"') { return none }
-
-  var reader = csv.reader(text, ',')
-  while reader.next() {
-    for column, cell in reader.row {
-      if looks_like_rows(cell, column, reader.row.size) { return reader.line }
-    }
-  }
-
-  none
-}
-
-// The CSV library refuses a lone carriage return outside quotes, but not between them.
-const line_breaks = ascii_set("\r\n")
-
-// Returns true if, without the cell's quotes, more than one of its lines would have enough cells to
-// be a row.
-fn looks_like_rows(cell: Str, column: Size, columns: Size) -> Bool {
-  if cell.find_in(line_breaks) is none { return false }
-
-  unquoted = ",".repeat(column) + cell + ",".repeat(columns - column - 1)
-  unquoted.split_in(line_breaks).count(line => line.count(",") >= columns - 1) > 1
 }
 
 fn group_by_student(enrollments: [EnrollmentRow], papers: Set<Text>) -> List<Student> {

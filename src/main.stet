@@ -1,5 +1,5 @@
 // spread-exams ENROLLMENTS PERIODS HALLS [--together FILE] [--when FILE] [--lengths FILE]
-//   [--closed FILE] [--extra FILE]
+//   [--closed FILE] [--extra FILE] [--tries N]
 //
 // Reads an exam session from CSV files, and prints its timetable with hall totals.
 import cli

@@ -69,6 +69,8 @@ fn is_invisible(char: Char) -> Bool {
 
 // A word is a run of letters, and `word` has to be in lower case. The name is tried both as it was
 // typed and normalized, since an invisible character can either split a word or part two.
+// `appearance` won't do here, since it takes accents off their letters and turns the letter ʼ into
+// an apostrophe. Either would end a word early, and find "total" in "Étotal" or "Totalʼa".
 pub fn has_word(name: Str, word: Str) -> Bool {
   [unicode.name_key(name), normalized(name)].any(
     text => unicode.split_where(text, char => not unicode.is_letter(char)).has(word)
