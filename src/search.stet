@@ -42,7 +42,7 @@ fn descend(edit board: Board) {
 }
 
 // The first and last temperatures, as shares of a typical setback. They were tuned on the sessions
-// in test/schools.py.
+// in test/support/made_up.py.
 const hottest = 0.03
 const coldest = 0.002
 

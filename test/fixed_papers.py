@@ -10,24 +10,26 @@ import random
 import sys
 
 sys.dont_write_bytecode = True
-import schools
+from support import made_up
+from support.audit import audit_run
+from support.model import score
 
 
 def with_desks(session, desks):
-    return dataclasses.replace(session, halls=schools.numbered([desks]))
+    return dataclasses.replace(session, halls=made_up.numbered([desks]))
 
 
 def run(session):
     """Returns the published timetable, and its score."""
-    timetable, _ = session.audit(session.run())
-    return timetable, schools.score(session.burdens(timetable))
+    timetable, _ = audit_run(session)
+    return timetable, score(session.burdens(timetable))
 
 
 for name, session in {
-    "1,500 students, ample desks": with_desks(schools.school(), 1500),
-    "1,500 students, 90% in use": with_desks(schools.school(), 500),
-    "540 students, ample desks": with_desks(schools.school_with_options(), 540),
-    "540 students, 90% in use": schools.school_with_options(),
+    "1,500 students, ample desks": with_desks(made_up.school(), 1500),
+    "1,500 students, 90% in use": with_desks(made_up.school(), 500),
+    "540 students, ample desks": with_desks(made_up.school_with_options(), 540),
+    "540 students, 90% in use": made_up.school_with_options(),
 }.items():
     timetable, points = run(session)
     scores = [run(session.fixing(random.Random(seed).sample(sorted(timetable), 10), timetable))[1] for seed in range(5)]

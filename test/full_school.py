@@ -4,11 +4,12 @@
 import sys
 
 sys.dont_write_bytecode = True
-import schools
+from support import made_up
+from support.audit import audit_exchanges, audit_run
 
-session = schools.full_school()
+session = made_up.full_school()
 for options in [(), ("--tries", "0")]:
-    timetable, _ = session.audit(session.run(*options))
-    session.audit_exchanges(timetable)
+    timetable, _ = audit_run(session, *options)
+    audit_exchanges(session, timetable)
     thirds, *_ = session.burdens(timetable)
     assert thirds == 0, "nobody sits three exams in a day"

@@ -5,18 +5,20 @@ import dataclasses
 import sys
 
 sys.dont_write_bytecode = True
-import schools
+from support import made_up, program
+from support.audit import audit_page, audit_run
+from support.model import score
 
-session = schools.school()
-output = session.run()
-timetable, stages = session.audit(output)
-draft, single_moves, chain_swaps = map(schools.score, stages)
-assert schools.score(session.burdens(timetable)) == chain_swaps < 0.8 * single_moves < draft
-assert session.run() == output, "the same files give the same timetable"
+session = made_up.school()
+output = program.run(session)
+timetable, stages = audit_page(session, output)
+draft, single_moves, chain_swaps = map(score, stages)
+assert score(session.burdens(timetable)) == chain_swaps < 0.8 * single_moves < draft
+assert program.run(session) == output, "the same files give the same timetable"
 
 # In seven days, many students have exams back to back, and double time would run into the second.
-crowded = dataclasses.replace(session, periods=schools.weekday_periods(7), halls=schools.numbered([1200]))
-usual, _ = crowded.audit(crowded.run())
-stretched = schools.with_extra(crowded, share=0.03, seed=1)
+crowded = dataclasses.replace(session, periods=made_up.weekday_periods(7), halls=made_up.numbered([1200]))
+usual, _ = audit_run(crowded)
+stretched = made_up.with_extra(crowded, count=45, seed=1)
 assert stretched.has_overlap(usual)
-stretched.audit(stretched.run())
+audit_run(stretched)

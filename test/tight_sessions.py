@@ -9,28 +9,31 @@ timetable, and not just with what the program says it was.
 import dataclasses
 import datetime
 import itertools
-import os
 import pathlib
 import random
-import subprocess
 import sys
 from collections import Counter
 
 sys.dont_write_bytecode = True
 sys.path.insert(0, str(pathlib.Path(__file__).resolve().parent.parent / "legacy"))
-import schools
 import timetabler
+from support import made_up, program
+from support.audit import audit_exchanges, audit_run
+from support.model import Session, score
 
-TIMES = [*schools.TIMES, ("17:00", "19:00")]
+TIMES = [*made_up.TIMES, ("17:00", "19:00")]
+
+# On a paper that fills its period, 50% extra time just reaches the next.
+PERCENTS = [25, 50, 51, 100, 100]
 
 
 def session_of(enrollments, days, halls, together=()):
     """Papers are letters, and `days` has each period's day, counted from a Monday."""
     periods = [
-        (schools.MONDAY + datetime.timedelta(days=day), *TIMES[days[:at].count(day)]) for at, day in enumerate(days)
+        (made_up.MONDAY + datetime.timedelta(days=day), *TIMES[days[:at].count(day)]) for at, day in enumerate(days)
     ]
     students = {f"S{number}": list(papers) for number, papers in enumerate(enrollments)}
-    return schools.Session(students, list(together), periods, schools.numbered(halls))
+    return Session(students, list(together), periods, made_up.numbered(halls))
 
 
 def random_session(seed):
@@ -52,13 +55,6 @@ def random_session(seed):
     first_hall = chance.randint(0, desks)
     session = session_of(enrollments, days, [first_hall, desks - first_hall], together)
     return session, {paper: period_of[paper] for paper in taken}
-
-
-def with_extra(session, seed):
-    """Gives three students extra time. On a paper that fills its period, 50% just reaches the next."""
-    chance = random.Random(seed)
-    students = chance.sample(list(session.enrollments), 3)
-    return dataclasses.replace(session, extra=[(student, chance.choice([25, 50, 51, 100, 100])) for student in students])
 
 
 def reach(session, paper, period, percent):
@@ -90,13 +86,13 @@ def old_timetables(session):
 
 def winner(session, *options):
     """Audits a run, and returns "old", "new" or "tie"."""
-    published, stages = session.audit(session.run(*options))
+    published, stages = audit_run(session, *options)
     draft, old = old_timetables(session)
     assert stages[:2] == [session.burdens(draft), session.burdens(old)], "these columns are the old module's"
-    old_score, new_score = schools.score(session.burdens(old)), schools.score(stages[2])
-    assert schools.score(session.burdens(published)) <= old_score, "it's never harder than the old timetable"
+    old_score, new_score = score(session.burdens(old)), score(stages[2])
+    assert score(session.burdens(published)) <= old_score, "it's never harder than the old timetable"
     if new_score < old_score:
-        session.audit_exchanges(published)
+        audit_exchanges(session, published)
         return "new"
     assert published == old, "the old timetable is printed as it is"
     return "old" if old_score < new_score else "tie"
@@ -105,15 +101,15 @@ def winner(session, *options):
 def effect_of_extra_time(session, *options):
     """Audits a run with extra time, and returns "none", "replanned" or "no room"."""
     plain = dataclasses.replace(session, extra=())
-    usual = plain.audit(plain.run(*options))
+    usual = audit_run(plain, *options)
     if not session.has_overlap(usual[0]):
-        assert session.audit(session.run(*options)) == usual, "extra time that overlaps nothing changes nothing"
+        assert audit_run(session, *options) == usual, "extra time that overlaps nothing changes nothing"
         return "none"
     if has_timetable(session, {}):
         winner(session, *options)
         return "replanned"
-    outcome = subprocess.run([os.environ["PROGRAM"], *session.write(), *options], capture_output=True, text=True)
-    assert (outcome.returncode, outcome.stdout) == (1, "") and "extra time" in outcome.stderr, outcome
+    message = program.refusal(session, *options, exit_code=1)
+    assert "extra time" in message, message
     return "no room"
 
 
@@ -139,8 +135,8 @@ assert winner(session_of(["CE", "CD", "BD", "BCE", "CD", "BCD"], days=[0, 0, 1, 
 winners, limited_winners, effects = Counter(), Counter(), Counter()
 for seed in range(300):
     session, timetable = random_session(seed)
-    limited = schools.with_limits(session, timetable, seed)
-    stretched = with_extra(limited if seed % 3 == 0 else session, seed)
+    limited = made_up.with_limits(session, timetable, seed)
+    stretched = made_up.with_extra(limited if seed % 3 == 0 else session, count=3, seed=seed, percents=PERCENTS)
     try:
         tries = "--tries", "0" if seed % 2 else "1000"
         winners[winner(session, *tries)] += 1
@@ -149,7 +145,7 @@ for seed in range(300):
             effects[effect_of_extra_time(stretched, *tries)] += 1
         if seed % 10 == 0:
             fixed = session.fixing(timetable, timetable)
-            assert fixed.audit(fixed.run(*tries))[0] == timetable, "fixing every paper gives that timetable"
+            assert audit_run(fixed, *tries)[0] == timetable, "fixing every paper gives that timetable"
     except Exception as problem:
         problem.add_note(f"seed {seed}: {session}, or with limits, {limited}, or with extra time, {stretched}")
         raise
