@@ -68,7 +68,7 @@ Fixing papers where they were published without `--when` always gives a timetabl
 
 A fixed paper stops its period from being exchanged with another. So when there are limits, the search also trades several chains at once, to make room where desks are short.
 
-test/fixed_papers.py takes a school's published timetable, fixes ten random papers where they already were, and runs it again. These are the scores for five such choices.
+test/cost_of_fixing_papers.py takes a school's published timetable, fixes ten random papers where they already were, and runs it again. These are the scores for five such choices.
 
 | School | Desks | Nothing fixed | Ten papers fixed | Change |
 |-|-|-:|-:|-:|

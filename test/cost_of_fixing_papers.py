@@ -1,8 +1,8 @@
 #!/usr/bin/env python3
-"""Runs the built program, $PROGRAM, on schools with ten papers fixed where they already were.
+"""Checks that a school's score hardly rises when ten papers are fixed where they already were.
 
 The timetable that they came from is still allowed, so any rise in the score is the search's doing.
-Run it by hand for the figures in README.md.
+To see the scores, run it by hand in an empty folder, with the built program's path in $PROGRAM.
 """
 
 import dataclasses

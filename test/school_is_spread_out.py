@@ -1,5 +1,5 @@
 #!/usr/bin/env python3
-"""Runs the built program, $PROGRAM, on a school of 1,500 students, and audits what it publishes."""
+"""Checks that chain swaps clearly beat single moves for a school of 1,500 students, and audits its pages."""
 
 import dataclasses
 import sys

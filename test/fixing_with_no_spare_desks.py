@@ -1,5 +1,5 @@
 #!/usr/bin/env python3
-"""Runs the built program, $PROGRAM, on a school that needs every desk in every period, with papers fixed."""
+"""Checks that a school that needs every desk in every period still gets a timetable with papers fixed."""
 
 import dataclasses
 import random

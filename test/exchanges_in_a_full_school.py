@@ -1,5 +1,5 @@
 #!/usr/bin/env python3
-"""Runs the built program, $PROGRAM, on a school with few spare desks, and audits what it publishes."""
+"""Checks that no exchange of two periods would improve the timetable of a school with few spare desks."""
 
 import sys
 
