@@ -1,4 +1,5 @@
 import glue
+import random
 import ./extra_time { Allowance }
 import ./limits { Limits, Minutes }
 import ./samples {
@@ -134,14 +135,21 @@ test "with no room for extra time there's no plan, and an overlap is given as an
   })
 }
 
-// The real Python, but its draft gives up on any limits but these, as it seldom would by itself.
-// If `is_patient`, it only does that when there's extra time too.
-type Stumped { allowed: List<List<Bool>>, is_patient: Bool = false }
+// Which of the drafts that have rows of --when give up.
+type GivingUp = every_draft | only_with_extra_time
 
-Stumped is OldTimetabler {
+// The real Python, but its draft gives up on --when, as it seldom would by itself. It knows that a
+// request has those rows because its allowed periods aren't the ones in `without_when`.
+type GivesUpOnWhen { without_when: Request, giving_up: GivingUp = :every_draft }
+
+GivesUpOnWhen is OldTimetabler {
   fn draft(self, request: Request) -> List<Size>? {
-    is_spared = @is_patient and request.overruns.is_empty()
-    if request.allowed == @allowed or is_spared { OldTimetabler.draft(request) } else { none }
+    gives_up = request.allowed != @without_when.allowed and match @giving_up {
+      :every_draft => true
+      :only_with_extra_time => not request.overruns.is_empty()
+    }
+
+    if gives_up { none } else { OldTimetabler.draft(request) }
   }
 
   fn improve(self, request: Request, draft: [Size]) -> List<Size> {
@@ -166,12 +174,14 @@ fn undated_sessions(seed: u32) -> List<Session> {
 
 test "dates that the timetable without them keeps always leave a timetable" (
   seed: u32,
-  is_patient: Bool,
+  dates_seed: u32,
+  giving_up: GivingUp,
 ) {
+  var rng = random.new(dates_seed)
   for undated in undated_sessions(seed) {
     usual = make_plan(undated, tries) catch :no_draft | :no_room_for_extra_time(_) { continue }
-    session = with_random_dates(undated, usual.published().period_of, seed)
-    with OldTimetabler = Stumped { allowed: Request(undated).allowed, is_patient } {
+    session = with_random_dates(undated, usual.published().period_of, edit rng)
+    with OldTimetabler = GivesUpOnWhen { without_when: Request(undated), giving_up } {
       expect find_breach(session, make_plan(session, tries).published().period_of) is none
     }
   }
@@ -186,21 +196,23 @@ test "if the periods are all alike, any one paper can be fixed in any of them" (
   paper = Int(picks.0) % undated.papers.size
   period = Int(picks.1) % undated.periods.size
   session = fixing(undated, [paper], List.filled(undated.papers.size, period))
-  with OldTimetabler = Stumped { allowed: Request(undated).allowed } {
+  with OldTimetabler = GivesUpOnWhen { without_when: Request(undated) } {
     expect make_plan(session, tries).published().period_of[paper] == period
   }
 }
 
 test "when dates defeat the draft, a timetable with room for extra time still isn't lost" (
   seed: u32,
+  dates_seed: u32,
 ) {
+  var rng = random.new(dates_seed)
   (drawn, _) = random_extra_session(seed)
   undated = drawn.without_extra_time()
   first = make_plan(undated, tries) catch :no_draft { return }
-  plain = with_random_dates(undated, first.published().period_of, seed)
+  plain = with_random_dates(undated, first.published().period_of, edit rng)
   if Request(plain).allowed == Request(undated).allowed { return }
 
-  with OldTimetabler = Stumped { allowed: Request(undated).allowed } {
+  with OldTimetabler = GivesUpOnWhen { without_when: Request(undated) } {
     usual = make_plan(plain, tries)
     for student in 0..plain.students.size {
       session = Session { ..plain, extra: [Allowance { student, percent: 100 }] }

@@ -1,5 +1,5 @@
 // Small sessions for the other tests.
-import random
+import random { Rng }
 import time
 import ./extra_time { Allowance, Percent, find_overlap }
 import ./limits { Edge, Limits, Span }
@@ -80,13 +80,22 @@ pub fn fixing(session: Session, papers: [Size], period_of: [Size]) -> Session {
   Session { ..session, limits }
 }
 
-// Returns the session with some more rows of --when, all of which the timetable keeps.
-pub fn with_random_dates(session: Session, period_of: [Size], seed: u32) -> Session {
-  var rng = random.new(u64(seed) + 3), limits = copy session.limits
+// Returns the session with some more rows of --when, all of which the timetable keeps. Each paper
+// may get an `only` row for its own period, and a `never` row for another.
+pub fn with_random_dates(
+  session: Session,
+  period_of: [Size],
+  edit rng: Rng,
+  only_chance: F64 = 0.4,
+  never_chance: F64 = 1.0,
+) -> Session {
+  var limits = copy session.limits
   for paper, own in period_of {
-    if rng.chance(0.4) { limits[paper].only.push(span_of(session.periods[own])) }
+    if rng.chance(only_chance) { limits[paper].only.push(span_of(session.periods[own])) }
     other = rng.below(session.periods.size)
-    if other != own { limits[paper].never_in.push(span_of(session.periods[other])) }
+    if other != own and rng.chance(never_chance) {
+      limits[paper].never_in.push(span_of(session.periods[other]))
+    }
   }
 
   Session { ..session, limits }
@@ -103,10 +112,14 @@ pub fn exchanged(period_of: [Size], first: Size, second: Size) -> List<Size> {
   })
 }
 
-// Returns a small, crowded session, and a sound timetable for it. The timetable is chosen first,
-// and the students, groups and desks are made to suit it.
+// Returns a small, crowded session with no limits or extra time, and a sound timetable for it.
 pub fn random_session(seed: u32) -> (Session, List<Size>) {
   var rng = random.new(seed)
+  draw_session(edit rng)
+}
+
+// The timetable is chosen first, and the students, groups and desks are made to suit it.
+fn draw_session(edit rng: Rng) -> (Session, List<Size>) {
   days = rng.sample([0, 0, 0, 0, 1, 1, 1, 2, 4, 4], rng.between(1, 7)).sorted()
   period_of: List<Size> = List.filled_by(rng.between(1, 10), _ => rng.below(days.size))
   papers: List<Size> = List.filled_by(period_of.size, paper => paper)
@@ -135,18 +148,13 @@ pub fn random_session(seed: u32) -> (Session, List<Size>) {
   (session_of(enrollments, days, halls: [u32(desks), u32(rng.below(4))], together), period_of)
 }
 
-// Returns the same, with some limits and closures that the timetable keeps.
+// Like `random_session`, but with rows of --when and --closed that the timetable keeps.
 pub fn random_limited_session(seed: u32) -> (Session, List<Size>) {
-  (plain, period_of) = random_session(seed)
-  var rng = random.new(u64(seed) + 1), limits = copy plain.limits, halls = copy plain.halls
-  for paper, own in period_of {
-    if rng.chance(0.2) { limits[paper].only.push(span_of(plain.periods[own])) }
-    other = rng.below(plain.periods.size)
-    if other != own and rng.chance(0.5) {
-      limits[paper].never_in.push(span_of(plain.periods[other]))
-    }
-  }
+  var rng = random.new(seed)
+  (plain, period_of) = draw_session(edit rng)
+  dated = with_random_dates(plain, period_of, edit rng, only_chance: 0.2, never_chance: 0.5)
 
+  var halls = copy plain.halls
   counts = plain.candidate_counts()
   for at, period in plain.periods {
     hall = rng.below(2)
@@ -158,14 +166,16 @@ pub fn random_limited_session(seed: u32) -> (Session, List<Size>) {
     }
   }
 
-  (Session { ..plain, limits, halls }, period_of)
+  (Session { ..dated, halls }, period_of)
 }
 
-// Returns the same, with lengths for some papers and extra time that the timetable leaves room for.
-// Periods are of all lengths, so that extra time can run through a short one and into the next.
+// Like `random_session`, but with lengths for some papers, and extra time that the timetable leaves
+// room for. Periods are of all lengths, so that extra time can run through a short one and into the
+// next.
 pub fn random_extra_session(seed: u32) -> (Session, List<Size>) {
-  (plain, period_of) = random_session(seed)
-  var rng = random.new(u64(seed) + 2), periods = List<Period>(), start = plain.periods[0].start
+  var rng = random.new(seed)
+  (plain, period_of) = draw_session(edit rng)
+  var periods = List<Period>(), start = plain.periods[0].start
   for period in plain.periods {
     end = start.plus(10m * rng.between(1, 10))
     periods.push(Period { date: period.date, start, end })
