@@ -102,8 +102,9 @@ const example_enrollments: [u8] = embed "../example/enrollments.csv"
 const example_periods: [u8] = embed "../example/periods.csv"
 const example_halls: [u8] = embed "../example/halls.csv"
 const example_together: [u8] = embed "../example/together.csv"
+const readme: [u8] = embed "../README.md"
 
-test "chain swaps beat single moves on the files in example/" with scenarios {
+test "chain swaps beat single moves on the files in example/, as README.md shows" with scenarios {
   files = Files {
     enrollments: example_enrollments.utf8_lossy(),
     periods: example_periods.utf8_lossy(),
@@ -112,6 +113,7 @@ test "chain swaps beat single moves on the files in example/" with scenarios {
   }
 
   expect run_tool(files) == page("example")
+  expect readme.utf8_lossy().replace("\n    ", "\n").contains(page("example").stdout)
 }
 
 // Swaps that help at once get stuck at 22 points here, single moves reach 21, and random swaps 17.
